@@ -1,0 +1,125 @@
+// Exact decimal numbers that remember where their last digit is.
+
+import big { Integer }
+
+// The number `coefficient` × 10^`place`, so 1.20 is 120 at place -2, and 1.2e3 is 12 at place 2.
+// `==` tells 1.20 from 1.2. To compare only their sizes, use `compare`.
+pub type Number { pub readonly coefficient: Integer, pub readonly place: Int }
+
+pub Number is Equal
+
+// Claims have no fractions, so they count in a unit so small that every Number, and every
+// percentage of one, is a whole number of them. This is how many of those make 10^place.
+pub spec fn unit(place: Int) -> Int {
+  opaque
+
+  claim result > 0
+
+  big.power(10, place + (1 << 65))
+}
+
+// The number's exact size, in the units that claims count in.
+pub spec fn Number.exact(self) -> Int { @coefficient.value() * unit(@place) }
+
+proof fn units_differ_by_a_power(coarse: Int, fine: Int) {
+  require -(1 << 65) <= fine <= coarse
+  claim unit(coarse) == big.power(10, coarse - fine) * unit(fine)
+
+  big.exponents_add(10, coarse - fine, fine + (1 << 65))
+}
+
+pub fn Number.new(take coefficient: Integer, place: i32) -> Number { Number { coefficient, place } }
+
+pub fn Number.is_zero(self) -> Bool {
+  claim result == (@exact() == 0)
+
+  @coefficient.is_zero()
+}
+
+pub fn Number.is_negative(self) -> Bool {
+  claim result == (@exact() < 0)
+
+  @coefficient.sign() < 0
+}
+
+// Counts the digits from the first that isn't 0 to the last that was written. Zero has none.
+pub fn Number.significant_digits(self) -> Size {
+  if @is_zero() { 0 } else { @coefficient.magnitude.decimal().size }
+}
+
+// Returns the place of the first significant digit, or of the last digit of a zero.
+internal fn Number.leading_place(self) -> Int { @place + max(@significant_digits() - 1, 0) }
+
+pub fn Number.negated(self) -> Number {
+  claim result.exact() == -@exact() and result.place == @place
+
+  Number { coefficient: @coefficient.neg(), place: @place }
+}
+
+pub fn Number.abs(self) -> Number {
+  claim result.exact() == @exact().abs() and result.place == @place
+
+  if @is_negative() { @negated() } else { self }
+}
+
+// Adds zeros to the end, if the number doesn't already reach `place`.
+internal fn Number.padded(self, place: Int) -> Number {
+  claim result.exact() == @exact() and result.place == min(@place, place)
+
+  if @place <= place { return self }
+  proof units_differ_by_a_power(@place, place)
+  Number { coefficient: @coefficient.mul(power_of_ten(@place - place)), place }
+}
+
+// Returns the exact sum, which ends at the finer of the two places.
+pub fn Number.add(self, other: Number) -> Number {
+  claim result.exact() == @exact() + other.exact()
+
+  left = @padded(other.place)
+  right = other.padded(@place)
+  Number { coefficient: left.coefficient.add(right.coefficient), place: left.place }
+}
+
+pub fn Number.subtract(self, other: Number) -> Number {
+  claim result.exact() == @exact() - other.exact()
+
+  @add(other.negated())
+}
+
+// Returns -1, 0 or 1, as this number is less than, equal to or greater than `other`.
+pub fn Number.compare(self, other: Number) -> Int {
+  claim result == (@exact() - other.exact()).sign()
+
+  @subtract(other).coefficient.sign()
+}
+
+fn power_of_ten(exponent: Size) -> Integer {
+  claim result.value() == big.power(10, exponent)
+
+  Integer.from_int(10).pow(exponent)
+}
+
+// Writes the digits that go in front of "e{exponent}". If the number's place is above `exponent`,
+// they end in zeros that the number doesn't have.
+internal fn Number.mantissa(self, exponent: Int) -> Text {
+  full = @padded(exponent)
+  decimals = exponent - full.place
+  digits = full.coefficient.magnitude.decimal().pad_start(decimals + 1, '0')
+  point = digits.size - decimals
+  sign = if @is_negative() { "-" } else { "" }
+  if decimals == 0 { "{sign}{digits}" } else { "{sign}{digits[..point]}.{digits[point..]}" }
+}
+
+// Returns the exponent that a person would write, or 0 for none. Plain digits won't do if they'd
+// end in zeros that aren't significant, and are hard to read below 0.0001.
+internal fn Number.usual_exponent(self) -> Int {
+  leading = @leading_place()
+  if @place > 0 or leading < -4 { leading } else { 0 }
+}
+
+pub Number is Shown {
+  fn text(self) -> Text {
+    exponent = @usual_exponent()
+    if exponent == 0 { @mantissa(0) } else { "{@mantissa(exponent)}e{exponent}" }
+  }
+}
