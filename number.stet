@@ -50,6 +50,9 @@ pub fn Number.significant_digits(self) -> Size {
 // Returns the place of the first significant digit, or of the last digit of a zero.
 internal fn Number.leading_place(self) -> Int { @place + max(@significant_digits() - 1, 0) }
 
+// Returns the place of a significant digit, where the first is 1.
+internal fn Number.place_of_digit(self, position: Int) -> Int { @leading_place() - position + 1 }
+
 pub fn Number.negated(self) -> Number {
   claim result.exact() == -@exact() and result.place == @place
 
@@ -91,6 +94,45 @@ pub fn Number.compare(self, other: Number) -> Int {
   claim result == (@exact() - other.exact()).sign()
 
   @subtract(other).coefficient.sign()
+}
+
+// The exact size of `percent` percent of `whole`, whose sign is ignored.
+pub spec fn exact_share(percent: Number, whole: Number) -> Int {
+  percent.coefficient.value() * whole.coefficient.value().abs()
+    * unit(percent.place + whole.place - 2)
+}
+
+// Returns this many percent of `whole`, whose sign is ignored. The result is exact. It only ends in
+// a zero that's needed to reach the last digit of `whole`, or to have as many digits as this does.
+internal fn Number.percent_of(self, whole: Number) -> Number {
+  claim result.exact() == exact_share(self, whole)
+
+  coefficient = @coefficient.mul(whole.coefficient.abs())
+  product = Number { coefficient, place: @place + whole.place - 2 }
+  if product.is_zero() { return Number { coefficient, place: whole.place } }
+  product.trimmed(min(whole.place, product.place_of_digit(@significant_digits())))
+}
+
+// Drops zeros from the end, but none from `place` or above.
+fn Number.trimmed(self, place: Int) -> Number {
+  claim result.exact() == @exact()
+
+  var number = self, step = place - @place
+  while step > 0 {
+    invariant number.exact() == @exact() and number.place + step <= place
+    decreases place - number.place + step
+
+    division = number.coefficient.div_rem_floor(power_of_ten(step)) else never
+    if division.remainder.is_zero() {
+      proof units_differ_by_a_power(number.place + step, number.place)
+      number = Number { coefficient: division.quotient, place: number.place + step }
+      step = min(step, place - number.place)
+    } else {
+      step /= 2
+    }
+  }
+
+  number
 }
 
 fn power_of_ten(exponent: Size) -> Integer {

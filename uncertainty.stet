@@ -4,5 +4,14 @@
 pub module
 
 import ./number
+import ./reading
 
 pub type Number = number.Number
+pub type Reading = reading.Reading
+pub type Measurement = reading.Measurement
+pub type Margin = reading.Margin
+pub type Label = reading.Label
+pub type Limit = reading.Limit
+pub type Relation = reading.Relation
+pub type Bounds = reading.Bounds
+pub type Bound = reading.Bound

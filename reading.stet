@@ -1,0 +1,182 @@
+// What a reading says, whichever notation it was written in.
+
+import unicode
+import ./number { Number, exact_share }
+
+pub type Reading = measured(Measurement) | limit(Limit)
+
+// A value with any number of margins. With none, it's just a number as it was written.
+pub data Measurement { value: Number, margins: List<Margin> = [] }
+
+// One source of doubt, as signed offsets from the value: ± 0.4 runs from -0.4 to 0.4. Both offsets
+// may have the same sign, as in a drawing's 25 +0.035/+0.022. If `is_percent` is true, they're
+// percentages of the value's magnitude.
+pub data Margin { lower: Number, upper: Number, is_percent: Bool = false, label: Label? = none }
+  where lower.compare(upper) <= 0
+
+// A margin's name, such as "stat". It's written in parentheses, so it mustn't look like digits.
+pub type Label = Text where is_label(it)
+
+// Says only that the value is on one side of `threshold`.
+pub data Limit { relation: Relation, threshold: Number }
+
+pub table Relation | symbol: Str | is_upper: Bool | is_inclusive: Bool {
+  below            | "<"         | true           | false
+  at_most          | "≤"         | true           | true
+  above            | ">"         | false          | false
+  at_least         | "≥"         | false          | true
+}
+
+// The values that a reading allows. A side that's none is unbounded.
+pub data Bounds { lower: Bound?, upper: Bound? }
+
+pub data Bound { value: Number, is_inclusive: Bool }
+
+// Two exact numbers, with everything in between.
+internal data Span { lower: Number, upper: Number }
+
+internal fn is_label(text: Str) -> Bool {
+  chars = text.char_list()
+  [first, ..] = chars else return false
+  unicode.is_letter(first)
+    and text == unicode.trim(text)
+    and not chars.any(char => char is '(' | ')' or char.is_unsafe_to_print())
+}
+
+// Returns the margin ± `size`. The sign of `size` is ignored.
+pub fn Margin.symmetric(
+  size: Number,
+  is_percent: Bool = false,
+  take label: Label? = none,
+) -> Margin {
+  Margin { lower: size.abs().negated(), upper: size.abs(), is_percent, label }
+}
+
+// Returns true if both sides have the same digits, so that ± says it all.
+pub fn Margin.is_symmetric(self) -> Bool { @lower == @upper.negated() }
+
+pub spec fn Margin.lower_offset(self, value: Number) -> Int {
+  if @is_percent { exact_share(@lower, value) } else { @lower.exact() }
+}
+
+pub spec fn Margin.upper_offset(self, value: Number) -> Int {
+  if @is_percent { exact_share(@upper, value) } else { @upper.exact() }
+}
+
+// Returns the margin's offsets in the units of `value`, even if it's a percentage.
+internal fn Margin.offsets(self, value: Number) -> Span {
+  claim result.lower.exact() == @lower_offset(value)
+  claim result.upper.exact() == @upper_offset(value)
+
+  if not @is_percent { return Span { lower: @lower, upper: @upper } }
+  Span { lower: @lower.percent_of(value), upper: @upper.percent_of(value) }
+}
+
+pub spec fn Measurement.lowest(self) -> Int {
+  @value.exact() + @margins.sum(margin => margin.lower_offset(@value))
+}
+
+pub spec fn Measurement.highest(self) -> Int {
+  @value.exact() + @margins.sum(margin => margin.upper_offset(@value))
+}
+
+// Returns the lowest and highest values that the margins allow when they all err the same way.
+internal fn Measurement.span(self) -> Span {
+  claim result.lower.exact() == @lowest() and result.upper.exact() == @highest()
+
+  var lower = @value, upper = @value
+  for margin in @margins {
+    offsets = margin.offsets(@value)
+    lower = lower.add(offsets.lower)
+    upper = upper.add(offsets.upper)
+  }
+
+  Span { lower, upper }
+}
+
+// Whether the true value could be `candidate`. This is what a reading means.
+pub spec fn Reading.allows(self, candidate: Number) -> Bool {
+  size = candidate.exact()
+  match self {
+    :measured(measurement) => measurement.lowest() <= size <= measurement.highest()
+    :limit(limit) => match limit.relation {
+      :below => size < limit.threshold.exact()
+      :at_most => size <= limit.threshold.exact()
+      :above => size > limit.threshold.exact()
+      :at_least => size >= limit.threshold.exact()
+    }
+  }
+}
+
+// Returns the measured value. A limit has none.
+pub fn Reading.value(self) -> Number? {
+  claim match self {
+    :measured(measurement) => result == some(measurement.value)
+    :limit(_) => result is none
+  }
+
+  if self is :measured(measurement) { measurement.value } else { none }
+}
+
+// Returns the exact bounds. Several margins add up, and a limit is bounded on one side only.
+pub fn Reading.bounds(self) -> Bounds {
+  claim every candidate: Number { result.allows(candidate) == @allows(candidate) }
+
+  match self {
+    :measured(measurement) => {
+      span = measurement.span()
+      Bounds {
+        lower: Bound { value: span.lower, is_inclusive: true },
+        upper: Bound { value: span.upper, is_inclusive: true },
+      }
+    }
+    :limit(Limit { relation, threshold }) => {
+      bound = Bound { value: threshold, is_inclusive: relation.is_inclusive }
+      if relation.is_upper {
+        Bounds { lower: none, upper: bound }
+      } else {
+        Bounds { lower: bound, upper: none }
+      }
+    }
+  }
+}
+
+pub spec fn Bounds.allows(self, candidate: Number) -> Bool {
+  size = candidate.exact()
+  if @lower is some(bound) and not is_before(bound.value.exact(), size, bound) { return false }
+  if @upper is some(bound) and not is_before(size, bound.value.exact(), bound) { return false }
+  true
+}
+
+spec fn is_before(first: Int, second: Int, bound: Bound) -> Bool {
+  if bound.is_inclusive { first <= second } else { first < second }
+}
+
+// Returns true if `candidate` is within the bounds.
+pub fn Bounds.has(self, candidate: Number) -> Bool {
+  claim result == @allows(candidate)
+
+  if @lower is some(bound) and not bound.admits(candidate.compare(bound.value)) { return false }
+  if @upper is some(bound) and not bound.admits(bound.value.compare(candidate)) { return false }
+  true
+}
+
+// `side` is 1 for a number that's inside the bound, 0 for one that's on it, and -1 otherwise.
+fn Bound.admits(self, side: Int) -> Bool { side > 0 or (side == 0 and @is_inclusive) }
+
+// Prints as an interval, such as [11.9, 12.7] or (-∞, 0.05).
+pub Bounds is Shown {
+  fn text(self) -> Text {
+    start = match @lower {
+      some(bound) => "{if bound.is_inclusive { "[" } else { "(" }}{bound.value}"
+      none => "(-∞"
+    }
+
+    end = match @upper {
+      some(bound) => "{bound.value}{if bound.is_inclusive { "]" } else { ")" }}"
+      none => "∞)"
+    }
+
+    "{start}, {end}"
+  }
+}
