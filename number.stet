@@ -53,6 +53,14 @@ internal fn Number.leading_place(self) -> Int { @place + max(@significant_digits
 // Returns the place of a significant digit, where the first is 1.
 internal fn Number.place_of_digit(self, position: Int) -> Int { @leading_place() - position + 1 }
 
+// Counts the digits that it takes to write the number without an exponent.
+internal fn Number.plain_digits(self) -> Int { max(@leading_place(), 0) - min(@place, 0) + 1 }
+
+// Returns the same digits times 10^exponent.
+internal fn Number.shifted(self, exponent: Int) -> Number {
+  Number { coefficient: @coefficient, place: @place + exponent }
+}
+
 pub fn Number.negated(self) -> Number {
   claim result.exact() == -@exact() and result.place == @place
 

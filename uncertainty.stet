@@ -4,6 +4,7 @@
 pub module
 
 import ./number
+import ./parsing
 import ./reading
 
 pub type Number = number.Number
@@ -15,3 +16,19 @@ pub type Limit = reading.Limit
 pub type Relation = reading.Relation
 pub type Bounds = reading.Bounds
 pub type Bound = reading.Bound
+pub type ParseError = parsing.ParseError
+pub type Problem = parsing.Problem
+
+// Far more digits than any measurement has, and few enough that arithmetic on them is quick.
+pub const default_max_digits = 5_000
+
+// Reads a whole text as one measurement or limit. `max_digits` is the most that any of its numbers
+// may have when written without an exponent, since exact bounds for 1e999999999 ± 1 fill memory.
+pub fn parse(text: Str, max_digits: u32 = default_max_digits) -> Reading fails ParseError {
+  parsing.parse(text, max_digits)
+}
+
+// Reads a single number, such as 1.20, to build a reading from or to compare with its bounds.
+pub fn parse_number(text: Str, max_digits: u32 = default_max_digits) -> Number fails ParseError {
+  parsing.parse_number(text, max_digits)
+}

@@ -1,0 +1,90 @@
+import ./helpers { decimal }
+
+fn read(text: Str) -> Reading { parse(text, 5_000) }
+
+fn bounds(text: Str) -> Text { "{read(text).bounds()}" }
+
+fn measured(value: Number, margins: List<Margin> = []) -> Reading {
+  :measured(Measurement { value, margins })
+}
+
+test "a bare number keeps the digits that were written" {
+  expect read("1.20") == measured(decimal(120, -2))
+  expect read("1.20") != read("1.2")
+  expect read(each("-0.50", "−.50", " –00.50\n")) == measured(decimal(-50, -2))
+  expect read(each("1200", "+1200", "1200.")) == measured(decimal(1200, 0))
+  expect read("-0.0") == measured(decimal(0, -1))
+}
+
+test "digits beyond any float's are kept" {
+  expect bounds("123456789012345678901234567890.5 ± 0.000000000000000000001")
+    == "[123456789012345678901234567890.499999999999999999999, "
+      + "123456789012345678901234567890.500000000000000000001]"
+}
+
+test "a symmetric margin has several spellings" {
+  text = each("12.3 ± 0.4", "12.3±.4", "12.3 +/- 0.4", "12.3+-0.4", "12.3\u{a0}±\u{2009}0.4")
+  expect read(text) == measured(decimal(123, -1), [Margin.symmetric(decimal(4, -1))])
+  expect read(text) != read("12.3 ± 0.40")
+}
+
+test "a percentage stays a percentage" {
+  margin = Margin.symmetric(decimal(20, -1), is_percent: true)
+  expect read(each("12.3 ± 2.0%", "12.3 ± 2.0 %")) == measured(decimal(123, -1), [margin])
+}
+
+test "several margins keep their order and their labels" {
+  expect read("12.3 ± 0.4 (stat.) ± 1% ± 0.02( beam energy )") == measured(decimal(123, -1), [
+    Margin.symmetric(decimal(4, -1), label: "stat."),
+    Margin.symmetric(decimal(1, 0), is_percent: true),
+    Margin.symmetric(decimal(2, -2), label: "beam energy"),
+  ])
+}
+
+test "a limit is read as a limit" {
+  (text, relation) = each(
+    ("<0.050", Relation.below),
+    ("<= 0.050", Relation.at_most),
+    ("≤0.050", Relation.at_most),
+    (" > 0.050", Relation.above),
+    (">=0.050", Relation.at_least),
+    ("≥ .050", Relation.at_least),
+  )
+
+  expect read(text) == :limit(Limit { relation, threshold: decimal(50, -3) })
+}
+
+test "a limit with a margin is neither a limit nor a measurement" {
+  expect read("<0.05 ± 0.01") fails ParseError { problem: :margin_on_limit, offset: 6 }
+}
+
+test "malformed text is refused, with where and why" {
+  expect read(each("", "abc", ".", "NaN", "± 1")) fails ParseError {
+    problem: :expected_number,
+    offset: 0,
+  }
+
+  expect read("<") fails ParseError { problem: :expected_number, offset: 1 }
+  expect read("1 ± -2") fails ParseError { problem: :expected_number, offset: 5 }
+  expect read("1 ± 2 (stat") fails ParseError { problem: :expected_closing_parenthesis, offset: 12 }
+  expect read("1 ± 2 ()") fails ParseError { problem: :bad_label, offset: 8 }
+  expect "{ParseError { problem: :expected_number, offset: 5 }}" == "at byte 5: expected a number"
+}
+
+test "text that would be misread if it were skipped is refused" {
+  text = each("1,234", "1 000", "1.234 5", "1.2.3", "5%", "5 mm", "12.3 ± 0.4 k", "1 ± 2%%")
+  expect read(text) fails ParseError { problem: :unexpected_text, .. }
+}
+
+test "the caller chooses how many digits are too many" {
+  expect parse("1.23", 3) == measured(decimal(123, -2))
+  expect parse(each("1.234", "1234", ".123"), 3) fails ParseError {
+    problem: :too_many_digits(3),
+    offset: 0,
+  }
+}
+
+test "a single number is read without a margin" {
+  expect parse_number(" -1.20 ", 9) == decimal(-120, -2)
+  expect parse_number("1.2 ± 1", 9) fails ParseError { problem: :unexpected_text, offset: 4 }
+}
