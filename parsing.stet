@@ -12,6 +12,8 @@ pub data ParseError { problem: Problem, offset: Size }
 pub type Problem =
   | expected_number
   | expected_closing_parenthesis
+  | expected_other_side
+  | mixed_percent
   | bad_label
   | margin_on_limit
   | unexpected_text
@@ -22,6 +24,8 @@ pub ParseError is Shown {
     message: Text = match @problem {
       :expected_number => "expected a number"
       :expected_closing_parenthesis => "expected a closing parenthesis"
+      :expected_other_side => "expected the margin's other side, as in +0.2/-0.1"
+      :mixed_percent => "both sides of a margin must be percentages, or neither"
       :bad_label => "expected a label, such as (stat)"
       :margin_on_limit => "a limit can't have a margin"
       :unexpected_text => "unexpected text"
@@ -50,7 +54,12 @@ const relation_signs: List<(Text, Relation)> = [
   (">", :above),
 ]
 
-type Parser { scanner: scan.Scanner, max_digits: u32 }
+type Parser {
+  scanner: scan.Scanner,
+  max_digits: u32,
+  // Whether a margin has been written outside parentheses.
+  has_open_margin: Bool = false,
+}
 
 pub fn parse(text: Str, max_digits: u32) -> Reading fails ParseError {
   var parser = Parser { scanner: scan.new(text), max_digits }
@@ -81,25 +90,103 @@ fn Parser.relation(edit self) -> Relation? {
 fn Parser.limit(edit self, relation: Relation) -> Limit {
   threshold = @value()
   start = @next_offset()
-  if @margin() is not none { fail ParseError { problem: :margin_on_limit, offset: start } }
+  if @margin(threshold) is not none { fail ParseError { problem: :margin_on_limit, offset: start } }
   Limit { relation, threshold }
 }
 
 fn Parser.measurement(edit self) -> Measurement {
   value = @value()
   var margins = List<Margin>()
-  while @margin() is some(margin) { margins.push(Margin { ..margin, label: @label() }) }
+  while @margin(value) is some(margin) { margins.push(Margin { ..margin, label: @label() }) }
   Measurement { value, margins }
 }
 
-fn Parser.margin(edit self) -> Margin? {
-  if not @eat_any(plus_minus_signs) { return none }
-  size = @unsigned()
-  Margin.symmetric(size, is_percent: @eat("%"))
+// Where a margin's numbers stand, which decides what they mean.
+type Setting = in_the_open | in_parentheses(Number)
+
+// One number of a margin.
+type Amount { number: Number, is_percent: Bool }
+
+fn Parser.margin(edit self, value: Number) -> Margin? {
+  if @eat_any(plus_minus_signs) {
+    @has_open_margin = true
+    return @symmetric(:in_the_open)
+  }
+
+  if @lopsided(:in_the_open) is some(margin) {
+    @has_open_margin = true
+    return margin
+  }
+
+  // In 12.3 ± 0.4 (5), the 5 is more likely a count of samples than a second margin.
+  if @has_open_margin or @is_at_label() or not @eat("(") { return none }
+  setting = Setting.in_parentheses(value)
+  margin = @lopsided(setting) else @symmetric(setting)
+  @expect_closing()
+  margin
+}
+
+fn Parser.symmetric(edit self, setting: Setting) -> Margin {
+  amount = @amount(setting)
+  Margin.symmetric(amount.number, amount.is_percent)
+}
+
+// Reads two signed sides, in either order. Beside a slash, a zero needs no sign.
+fn Parser.lopsided(edit self, setting: Setting) -> Margin? {
+  first_sign = @sign()
+  if first_sign is none and not @is_at_zero_and_slash() { return none }
+  first = @amount(setting)
+
+  has_slash = @eat("/")
+  missing_side = @error(:expected_other_side)
+  second_sign = @sign()
+
+  // Without a slash the signs have to differ, or the date 2027-01-09 would be a measurement.
+  if not has_slash and (second_sign is none or second_sign == first_sign) { fail missing_side }
+  second = @amount(setting)
+  if second_sign is none and not second.number.is_zero() { fail missing_side }
+
+  // A percent sign at the end covers both sides, as in +80/-20%.
+  if first.is_percent and not second.is_percent and not second.number.is_zero() {
+    fail @error(:mixed_percent)
+  }
+
+  one = signed(first.number, first_sign)
+  other = signed(second.number, second_sign)
+  (lower, upper) = if other.compare(one) <= 0 { (other, one) } else { (one, other) }
+  Margin { lower, upper, is_percent: first.is_percent or second.is_percent }
+}
+
+fn Parser.is_at_zero_and_slash(self) -> Bool {
+  var ahead = copy self
+  if not ahead.eat("0") { return false }
+  ahead.scanner.skip_while(ascii_set("0.%"))
+  ahead.eat("/")
+}
+
+fn Parser.amount(edit self, setting: Setting) -> Amount {
+  start = @next_offset()
+  number = @unsigned()
+  :in_parentheses(value) = setting else return Amount { number, is_percent: @eat("%") }
+
+  // The 5 of 1.234(5) counts the value's last digits, but the 1.2 of 12.3(1.2) means just 1.2.
+  has_point = @scanner.text_since(start).contains(".")
+  Amount {
+    number: @scaled(number, if has_point { 0 } else { value.place }, start),
+    is_percent: false,
+  }
+}
+
+fn Parser.is_at_label(self) -> Bool {
+  var ahead = copy self
+  if not ahead.eat("(") { return false }
+  _ = ahead.next_offset()
+  ahead.scanner.peek() is some(char) and unicode.is_letter(char)
 }
 
 fn Parser.label(edit self) -> Label? {
-  if not @eat("(") { return none }
+  if not @is_at_label() { return none }
+  _ = @eat("(")
   start = @next_offset()
   text: Text = unicode.trim(@scanner.eat_until(')'))
   @expect_closing()
@@ -108,11 +195,14 @@ fn Parser.label(edit self) -> Label? {
 
 fn Parser.value(edit self) -> Number {
   sign = @sign()
-  size = @unsigned()
-  if sign == :minus { size.negated() } else { size }
+  signed(@unsigned(), sign)
 }
 
 type Sign = plus | minus
+
+fn signed(size: Number, sign: Sign?) -> Number {
+  if sign == :minus { size.negated() } else { size }
+}
 
 fn Parser.sign(edit self) -> Sign? {
   if @eat("+") { :plus } else if @eat_any(minus_signs) { :minus } else { none }

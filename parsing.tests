@@ -55,7 +55,8 @@ test "a limit is read as a limit" {
 }
 
 test "a limit with a margin is neither a limit nor a measurement" {
-  expect read("<0.05 ± 0.01") fails ParseError { problem: :margin_on_limit, offset: 6 }
+  text = each("<0.05 ± 0.01", "<0.05 (1)", ">0.05 +0.2/-0.1")
+  expect read(text) fails ParseError { problem: :margin_on_limit, offset: 6 }
 }
 
 test "malformed text is refused, with where and why" {
@@ -67,12 +68,13 @@ test "malformed text is refused, with where and why" {
   expect read("<") fails ParseError { problem: :expected_number, offset: 1 }
   expect read("1 ± -2") fails ParseError { problem: :expected_number, offset: 5 }
   expect read("1 ± 2 (stat") fails ParseError { problem: :expected_closing_parenthesis, offset: 12 }
-  expect read("1 ± 2 ()") fails ParseError { problem: :bad_label, offset: 8 }
+  expect read("1 ± 2 (a\nb)") fails ParseError { problem: :bad_label, offset: 8 }
   expect "{ParseError { problem: :expected_number, offset: 5 }}" == "at byte 5: expected a number"
 }
 
 test "text that would be misread if it were skipped is refused" {
-  text = each("1,234", "1 000", "1.234 5", "1.2.3", "5%", "5 mm", "12.3 ± 0.4 k", "1 ± 2%%")
+  text =
+    each("1,234", "1 000", "1.234 5", "1.2.3", "5%", "5 mm", "12.3 ± 0.4 k", "1 ± 2%%", "1 ± 2 ()")
   expect read(text) fails ParseError { problem: :unexpected_text, .. }
 }
 
@@ -87,4 +89,58 @@ test "the caller chooses how many digits are too many" {
 test "a single number is read without a margin" {
   expect parse_number(" -1.20 ", 9) == decimal(-120, -2)
   expect parse_number("1.2 ± 1", 9) fails ParseError { problem: :unexpected_text, offset: 4 }
+}
+
+test "a lopsided margin may have its sides in either order" {
+  text = each("5 +0.2/-0.1", "5 -0.1/+0.2", "5+0.2-0.1", "5 + 0.2 − 0.1", "5 -.1 +.2")
+  margin = Margin { lower: decimal(-1, -1), upper: decimal(2, -1) }
+  expect read(text) == measured(decimal(5, 0), [margin])
+}
+
+test "a drawing's tolerance may be on one side of its value" {
+  expect bounds("25 +0.035/+0.022") == "[25.022, 25.035]"
+  expect bounds("25 -0.007/-0.020") == "[24.980, 24.993]"
+  expect bounds(each("25 +0.1/0", "25 +0.1/-0", "25 +0.1 -0")) == "[25, 25.1]"
+  expect bounds("25.000 0.000/-0.021") == "[24.979, 25.000]"
+}
+
+test "a lopsided percentage needs its sign only at the end" {
+  expect bounds(each("100 +80%/-20%", "100 +80/-20%")) == "[80, 180]"
+  expect bounds(each("100 +5%/0", "100 0%/+5%")) == "[100, 105]"
+  expect read("100 +80%/-20") fails ParseError { problem: :mixed_percent, .. }
+}
+
+test "ranges, dates and fractions aren't lopsided margins" {
+  text = each("5-10", "5 +0.2", "2027-01-09", "5 +1/2", "5 +0.2 0.1", "1.2(+3)")
+  expect read(text) fails ParseError { problem: :expected_other_side, .. }
+}
+
+test "parentheses count the value's last digits" {
+  expect read(each("1.234(5)", "1.234 (5)")) == read("1.234 ± 0.005")
+  expect read("1.2340(50)") == read("1.2340 ± 0.0050")
+  expect read("-12.3(123)") == read("-12.3 ± 12.3")
+  expect read("1200(30)") == read("1200 ± 30")
+  expect read(each("1.234(+5/-12)", "1.234(+5-12)")) == read("1.234 +0.005/-0.012")
+}
+
+test "parentheses with a decimal point hold the margin itself" {
+  expect read("12.3(1.2)") == read("12.3 ± 1.2")
+  expect read("100.02147(0.00035)") == read("100.02147(35)")
+}
+
+test "margins of every kind can have labels" {
+  expect read("1.234(5)(stat)(3)(syst)") == read("1.234 ± 0.005 (stat) ± 0.003 (syst)")
+  expect bounds("91.19(2) (fit) +0.03/-0.01 (model) ± 1% (scale)") == "[90.2481, 92.1519]"
+}
+
+test "parentheses that might not be a margin are refused" {
+  expect read(each("12.3 ± 0.4 (5)", "12.3 (stat)")) fails ParseError {
+    problem: :unexpected_text,
+    ..,
+  }
+
+  expect read(each("45 (12%)", "1.2(3", "45 (40-50)")) fails ParseError {
+    problem: :expected_closing_parenthesis,
+    ..,
+  }
 }
