@@ -11,7 +11,10 @@ pub data ParseError { problem: Problem, offset: Size }
 
 pub type Problem =
   | expected_number
+  | expected_margin
   | expected_closing_parenthesis
+  | expected_exponent
+  | ambiguous_exponent
   | expected_other_side
   | mixed_percent
   | bad_label
@@ -23,7 +26,11 @@ pub ParseError is Shown {
   fn text(self) -> Text {
     message: Text = match @problem {
       :expected_number => "expected a number"
+      :expected_margin => "expected a margin, as in (1.2 ± 0.3)"
       :expected_closing_parenthesis => "expected a closing parenthesis"
+      :expected_exponent => "expected an exponent, as in e-5 or × 10^-5"
+      :ambiguous_exponent =>
+        "write (1.2 ± 0.3)e4 if this exponent is shared, or 1.2e0 ± 0.3e4 if it isn't"
       :expected_other_side => "expected the margin's other side, as in +0.2/-0.1"
       :mixed_percent => "both sides of a margin must be percentages, or neither"
       :bad_label => "expected a label, such as (stat)"
@@ -41,6 +48,8 @@ const digits = ascii_set("0123456789")
 // Typeset tables use a true minus sign or an en dash.
 const minus_signs: List<Text> = ["-", "−", "–"]
 const plus_minus_signs: List<Text> = ["±", "+/-", "+/−", "+-"]
+const times_signs: List<Text> = ["×", "x", "X", "*", "·", "⋅"]
+const superscript_digits: List<Char> = "⁰¹²³⁴⁵⁶⁷⁸⁹".char_list()
 
 // A spelling comes before any that it starts with.
 const relation_signs: List<(Text, Relation)> = [
@@ -59,6 +68,10 @@ type Parser {
   max_digits: u32,
   // Whether a margin has been written outside parentheses.
   has_open_margin: Bool = false,
+  // How many numbers have had an exponent of their own.
+  own_exponents: Size = 0,
+  // Where the exponent of the latest number starts, if it has one.
+  latest_exponent: Size? = none,
 }
 
 pub fn parse(text: Str, max_digits: u32) -> Reading fails ParseError {
@@ -74,7 +87,7 @@ pub fn parse(text: Str, max_digits: u32) -> Reading fails ParseError {
 
 pub fn parse_number(text: Str, max_digits: u32) -> Number fails ParseError {
   var parser = Parser { scanner: scan.new(text), max_digits }
-  number = parser.value()
+  number = parser.value().number
   parser.expect_end()
   number
 }
@@ -91,23 +104,51 @@ fn Parser.limit(edit self, relation: Relation) -> Limit {
   threshold = @value()
   start = @next_offset()
   if @margin(threshold) is not none { fail ParseError { problem: :margin_on_limit, offset: start } }
-  Limit { relation, threshold }
+  Limit { relation, threshold: threshold.number }
 }
 
 fn Parser.measurement(edit self) -> Measurement {
+  is_grouped = @eat("(")
   value = @value()
   var margins = List<Margin>()
   while @margin(value) is some(margin) { margins.push(Margin { ..margin, label: @label() }) }
-  Measurement { value, margins }
+
+  if is_grouped {
+    // In accounts, (1.23) is a negative number.
+    if margins.is_empty() { fail @error(:expected_margin) }
+    @expect_closing()
+  } else if @own_exponents == 1 and @has_open_margin and @latest_exponent is some(offset) {
+    // Some tools share the exponent of 12.3 ± 0.4e3 with the value, and others don't.
+    fail ParseError { problem: :ambiguous_exponent, offset }
+  }
+
+  measurement = Measurement { value: value.number, margins }
+  if @own_exponents > 0 { measurement } else { @with_shared_exponent(measurement) }
 }
 
+// Reads the exponent that may follow a whole measurement, and applies it to all but percentages.
+fn Parser.with_shared_exponent(edit self, measurement: Measurement) -> Measurement {
+  start = @next_offset()
+  exponent = @exponent() else return measurement
+  margins = measurement.margins.map(margin => {
+    if margin.is_percent { return margin }
+    lower = @scaled(margin.lower, exponent, start)
+    Margin { ..margin, lower, upper: @scaled(margin.upper, exponent, start) }
+  })
+
+  Measurement { value: @scaled(measurement.value, exponent, start), margins }
+}
+
+// A number, and the exponent that it was written with and already includes.
+type Written { number: Number, exponent: Int }
+
 // Where a margin's numbers stand, which decides what they mean.
-type Setting = in_the_open | in_parentheses(Number)
+type Setting = in_the_open | in_parentheses(Written)
 
 // One number of a margin.
 type Amount { number: Number, is_percent: Bool }
 
-fn Parser.margin(edit self, value: Number) -> Margin? {
+fn Parser.margin(edit self, value: Written) -> Margin? {
   if @eat_any(plus_minus_signs) {
     @has_open_margin = true
     return @symmetric(:in_the_open)
@@ -165,16 +206,17 @@ fn Parser.is_at_zero_and_slash(self) -> Bool {
 }
 
 fn Parser.amount(edit self, setting: Setting) -> Amount {
-  start = @next_offset()
-  number = @unsigned()
-  :in_parentheses(value) = setting else return Amount { number, is_percent: @eat("%") }
+  :in_parentheses(value) = setting else {
+    number = @unsigned_with_exponent().number
+    return Amount { number, is_percent: @eat("%") }
+  }
 
   // The 5 of 1.234(5) counts the value's last digits, but the 1.2 of 12.3(1.2) means just 1.2.
+  start = @next_offset()
+  number = @unsigned()
   has_point = @scanner.text_since(start).contains(".")
-  Amount {
-    number: @scaled(number, if has_point { 0 } else { value.place }, start),
-    is_percent: false,
-  }
+  exponent = if has_point { value.exponent } else { value.number.place }
+  Amount { number: @scaled(number, exponent, start), is_percent: false }
 }
 
 fn Parser.is_at_label(self) -> Bool {
@@ -193,9 +235,10 @@ fn Parser.label(edit self) -> Label? {
   Label.of(text) else fail ParseError { problem: :bad_label, offset: start }
 }
 
-fn Parser.value(edit self) -> Number {
+fn Parser.value(edit self) -> Written {
   sign = @sign()
-  signed(@unsigned(), sign)
+  size = @unsigned_with_exponent()
+  Written { ..size, number: signed(size.number, sign) }
 }
 
 type Sign = plus | minus
@@ -206,6 +249,52 @@ fn signed(size: Number, sign: Sign?) -> Number {
 
 fn Parser.sign(edit self) -> Sign? {
   if @eat("+") { :plus } else if @eat_any(minus_signs) { :minus } else { none }
+}
+
+fn Parser.unsigned_with_exponent(edit self) -> Written {
+  number = @unsigned()
+  start = @next_offset()
+  @latest_exponent = none
+  exponent = @exponent() else return Written { number, exponent: 0 }
+  @own_exponents += 1
+  @latest_exponent = start
+  Written { number: @scaled(number, exponent, start), exponent }
+}
+
+// Reads e-5, × 10^-5 or × 10⁻⁵, if one comes next.
+fn Parser.exponent(edit self) -> Int? {
+  if @eat("e") or @eat("E") { return @plain_exponent() }
+  if not @eat_any(times_signs) { return none }
+  if not @eat("10") { fail @error(:expected_exponent) }
+  if @eat("^") { return @plain_exponent() }
+
+  start = @next_offset()
+  is_negative = not @eat("⁺") and @eat("⁻")
+  var written = ""
+  while @scanner.peek() is some(char) and superscript_digits.find(char) is some(digit) {
+    written.add_int(digit)
+    _ = @scanner.next()
+  }
+
+  @exponent_from(written, is_negative, start)
+}
+
+fn Parser.plain_exponent(edit self) -> Int {
+  start = @next_offset()
+  is_negative = @sign() == :minus
+  written: Text = @scanner.eat_while(digits)
+  @exponent_from(written, is_negative, start)
+}
+
+fn Parser.exponent_from(self, written: Str, is_negative: Bool, start: Size) -> Int {
+  if written.is_empty() {
+    fail ParseError { problem: :expected_exponent, offset: start }
+  }
+
+  // No max_digits allows a larger one, and the sum of a place and this can't overflow.
+  size = written.to_int() else fail @too_many_digits(start)
+  if size > 1 << 40 { fail @too_many_digits(start) }
+  if is_negative { -size } else { size }
 }
 
 // Reads digits that may have a decimal point, as in 12, 1.20, .5 or 12.

@@ -144,3 +144,61 @@ test "parentheses that might not be a margin are refused" {
     ..,
   }
 }
+
+test "an exponent moves the point and keeps the digits" {
+  text = each("1.20e-5", "1.20E-05", "1.20 e−5", "1.20 × 10^-5", "1.20x10⁻⁵", "1.20*10^-5")
+  expect read(text) == read("0.0000120")
+  expect read(each("1.2e13", "1.2e+13", "1.2·10¹³", "1.2×10⁺¹³")) == measured(decimal(12, 12))
+  expect read("< 5e-2") == read("<0.05")
+}
+
+test "a shared exponent covers the value and every margin" {
+  text = each("(1.23 ± 0.04)e-2", "(1.23±0.04) × 10⁻²", "1.23(4)e-2", "1.23(0.04) × 10^-2")
+  expect read(text) == read("0.0123 ± 0.0004")
+  expect read("(5 +2/-1 (a) ± 3 (b))e-1") == read("0.5 +0.2/-0.1 (a) ± 0.3 (b)")
+  expect read("5 ± 2 (a) ± 3 (b) × 10^-1") == read("0.5 ± 0.2 (a) ± 0.3 (b)")
+  expect bounds("6.67430(15)e-11") == "[6.67415e-11, 6.67445e-11]"
+}
+
+test "a shared exponent leaves a percentage alone" {
+  expect bounds(each("(4.7 ± 10%)e3", "4.7 ± 10% × 10³", "4.7e3 ± 10%")) == "[4.23e3, 5.17e3]"
+}
+
+test "each number may have its own exponent" {
+  text =
+    each("1.23e-2 ± 4e-4", "1.23e-2 ± 0.0004", "1.23e-2(4)", "1.23e-2(0.04)", "(0.0123 ± 4e-4)")
+  expect read(text) == read("0.0123 ± 0.0004")
+  expect read("1.2 +3e-2/-1e-2") == read("1.2 +0.03/-0.01")
+  expect bounds("12.3e0 ± 0.4e3") == "[-387.7, 412.3]"
+}
+
+test "an exponent that may or may not be shared is refused" {
+  expect read("12.3 ± 0.4e3") fails ParseError { problem: :ambiguous_exponent, offset: 11 }
+  text = each("1.2 ± 0.3 × 10^4", "5 +0.2/-0.1e3", "1 ± 2 (a) ± 3e4 (b)", "1.2(3) ± 1e2")
+  expect read(text) fails ParseError { problem: :ambiguous_exponent, .. }
+}
+
+test "a broken exponent is refused" {
+  expect read(each("1e", "1e-", "5 x 3", "1 × 10-5", "1 × 100", "1 × 10⁻")) fails ParseError {
+    problem: :expected_exponent,
+    ..,
+  }
+
+  expect read(each("1e2e3", "1e2.5", "1e2(3)e4")) fails ParseError { problem: :unexpected_text, .. }
+  expect read("1.2 ± 0.3 (x10^4)") fails ParseError { problem: :bad_label, .. }
+  expect read("(1.23)") fails ParseError { problem: :expected_margin, offset: 5 }
+}
+
+test "a short text can't ask for a huge number" {
+  text = each(
+    "1e5000",
+    "1e-5000",
+    "0e999999999",
+    "1e0 +1e999999999/-1",
+    "(1 ± 1)e-9223372036854775807",
+    "1e99999999999999999999",
+  )
+
+  expect read(text) fails ParseError { problem: :too_many_digits(5_000), .. }
+  expect read("1e4999 ± 1e-4999").bounds().has(decimal(1, 4999))
+}

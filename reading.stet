@@ -38,6 +38,9 @@ internal data Span { lower: Number, upper: Number }
 internal fn is_label(text: Str) -> Bool {
   chars = text.char_list()
   [first, ..] = chars else return false
+
+  // Taking the (x10^3) of a table's heading for a label would lose a factor of 1,000.
+  if text.replace(" ", "").lower_ascii().starts_with("x10") { return false }
   unicode.is_letter(first)
     and text == unicode.trim(text)
     and not chars.any(char => char is '(' | ')' or char.is_unsafe_to_print())
