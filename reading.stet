@@ -2,8 +2,14 @@
 
 import unicode
 import ./number { Number, exact_share }
+import ./writing
 
 pub type Reading = measured(Measurement) | limit(Limit)
+
+// Prints every digit and label, and keeps each margin in its own form.
+pub Reading is Shown {
+  fn text(self) -> Text { writing.write(self, :plus_minus, :automatic) }
+}
 
 // A value with any number of margins. With none, it's just a number as it was written.
 pub data Measurement { value: Number, margins: List<Margin> = [] }
