@@ -30,6 +30,8 @@ proof fn units_differ_by_a_power(coarse: Int, fine: Int) {
 
 pub fn Number.new(take coefficient: Integer, place: i32) -> Number { Number { coefficient, place } }
 
+pub fn Number.zero() -> Number { Number { coefficient: Integer.from_int(0), place: 0 } }
+
 pub fn Number.is_zero(self) -> Bool {
   claim result == (@exact() == 0)
 
@@ -104,6 +106,13 @@ pub fn Number.compare(self, other: Number) -> Int {
   @subtract(other).coefficient.sign()
 }
 
+// Returns the larger number, or this one if they're the same size.
+internal fn Number.at_least(self, other: Number) -> Number {
+  claim result.exact() == max(@exact(), other.exact())
+
+  if @compare(other) >= 0 { self } else { other }
+}
+
 // The exact size of `percent` percent of `whole`, whose sign is ignored.
 pub spec fn exact_share(percent: Number, whole: Number) -> Int {
   percent.coefficient.value() * whole.coefficient.value().abs()
@@ -121,8 +130,33 @@ internal fn Number.percent_of(self, whole: Number) -> Number {
   product.trimmed(min(whole.place, product.place_of_digit(@significant_digits())))
 }
 
+// Returns the percentage of `whole` that this number is, to at least `digits` digits. It's exact
+// if any decimal is, and otherwise rounded up.
+internal fn Number.as_percent_of(self, whole: Number, digits: Size) -> Number {
+  require not whole.is_zero()
+  claim exact_share(result, whole) >= @exact()
+
+  // A quotient that ends needs no more extra digits than its divisor has factors of 2 or 5.
+  divisor = whole.coefficient.abs()
+  dividend = @padded(@place - divisor.magnitude.bit_length() - digits)
+  coefficient = dividend.coefficient.div_rounded(divisor, :ceiling) else never
+  Number { coefficient, place: dividend.place - whole.place + 2 }
+}
+
+// Drops the digits below `place`, if there are any.
+internal fn Number.rounded(self, place: Int, rounding: Round) -> Number {
+  claim result.place == max(@place, place)
+  claim if rounding == :ceiling { result.exact() >= @exact() }
+  claim if rounding == :floor { result.exact() <= @exact() }
+
+  if place <= @place { return self }
+  proof units_differ_by_a_power(place, @place)
+  coefficient = @coefficient.div_rounded(power_of_ten(place - @place), rounding) else never
+  Number { coefficient, place }
+}
+
 // Drops zeros from the end, but none from `place` or above.
-fn Number.trimmed(self, place: Int) -> Number {
+internal fn Number.trimmed(self, place: Int) -> Number {
   claim result.exact() == @exact()
 
   var number = self, step = place - @place

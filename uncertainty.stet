@@ -6,6 +6,8 @@ pub module
 import ./number
 import ./parsing
 import ./reading
+import ./rewriting
+import ./writing
 
 pub type Number = number.Number
 pub type Reading = reading.Reading
@@ -18,6 +20,10 @@ pub type Bounds = reading.Bounds
 pub type Bound = reading.Bound
 pub type ParseError = parsing.ParseError
 pub type Problem = parsing.Problem
+pub type Notation = writing.Notation
+pub type Exponent = writing.Exponent
+pub type Rewritten = rewriting.Rewritten
+pub type PercentOfZero = rewriting.PercentOfZero
 
 // Far more digits than any measurement has, and few enough that arithmetic on them is quick.
 pub const default_max_digits = 5_000
@@ -31,4 +37,11 @@ pub fn parse(text: Str, max_digits: u32 = default_max_digits) -> Reading fails P
 // Reads a single number, such as 1.20, to build a reading from or to compare with its bounds.
 pub fn parse_number(text: Str, max_digits: u32 = default_max_digits) -> Number fails ParseError {
   parsing.parse_number(text, max_digits)
+}
+
+// Writes a reading in a notation. The new bounds always contain the old ones, and a limit stays a
+// limit in every notation.
+pub fn rewrite(original: Reading, notation: Notation, exponent: Exponent = :automatic) -> Rewritten
+    fails PercentOfZero {
+  rewriting.rewrite(original, rewriting.Format { notation, exponent })
 }
