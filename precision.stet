@@ -1,0 +1,56 @@
+// The rules that choose where a rewrite's digits end.
+
+import ./number { Number }
+
+pub type Digits = u16 where it >= 1
+
+// How many digits a rewrite keeps. These only ever drop digits, so asking for more than a reading
+// has leaves it alone. A limit has just one number, and each rule counts the digits of that.
+// - `as_written`: all of them
+// - `decimals(n)`: n after the point, or for a negative n, none below tens, hundreds and so on
+// - `value_digits(n)`: n significant digits of the value, and the margins end where it does
+// - `margin_digits(n)`: n of the smallest margin, and the rest end where it does
+// - `particle_data_group`: the same, with two if that margin starts below 355, and otherwise one
+pub type Precision =
+  | as_written
+  | decimals(i16)
+  | value_digits(Digits)
+  | margin_digits(Digits)
+  | particle_data_group
+
+// Returns true if the rule counts a margin's digits, and not the value's.
+internal fn Precision.follows_margin(self) -> Bool {
+  match self {
+    :margin_digits(_) | :particle_data_group => true
+    :as_written | :decimals(_) | :value_digits(_) => false
+  }
+}
+
+// Returns the last place to keep, given the number whose digits the rule counts.
+internal fn Precision.last_place(self, counted: Number) -> Int? {
+  match self {
+    :as_written => none
+    :decimals(count) => -Int(count)
+    :value_digits(count) | :margin_digits(count) => counted.place_of_digit(count)
+    :particle_data_group => {
+      first_three = counted.coefficient.magnitude.decimal().pad_end(3, '0')
+      counted.place_of_digit(if first_three < "355" { 2 } else { 1 })
+    }
+  }
+}
+
+// Rounds a number that stands alone.
+internal fn Precision.round(self, number: Number, rounding: Round) -> Number {
+  claim if rounding == :ceiling { result.exact() >= number.exact() }
+  claim if rounding == :floor { result.exact() <= number.exact() }
+
+  place = @last_place(number) else return number
+  rounded = number.rounded(place, rounding)
+  if @is_too_fine(place, rounded) { number.rounded(place + 1, rounding) } else { rounded }
+}
+
+// Returns true if rounding at `place` left `counted` with more digits than the rule allows. That
+// happens after a carry, as when 9.96 at two digits becomes 10.0.
+internal fn Precision.is_too_fine(self, place: Int, counted: Number) -> Bool {
+  @last_place(counted) is some(allowed) and allowed > place
+}
