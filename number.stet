@@ -113,6 +113,13 @@ internal fn Number.at_least(self, other: Number) -> Number {
   if @compare(other) >= 0 { self } else { other }
 }
 
+// Returns the smaller number, or this one if they're the same size.
+internal fn Number.at_most(self, other: Number) -> Number {
+  claim result.exact() == min(@exact(), other.exact())
+
+  if @compare(other) <= 0 { self } else { other }
+}
+
 // The exact size of `percent` percent of `whole`, whose sign is ignored.
 pub spec fn exact_share(percent: Number, whole: Number) -> Int {
   percent.coefficient.value() * whole.coefficient.value().abs()

@@ -103,6 +103,23 @@ internal fn Measurement.span(self) -> Span {
   Span { lower, upper }
 }
 
+// Returns the position of the margin whose sides are furthest apart, or the first of several.
+internal fn Measurement.widest_margin(self) -> Size {
+  require not @margins.is_empty()
+
+  widths = @margins.map(margin => {
+    offsets = margin.offsets(@value)
+    offsets.upper.subtract(offsets.lower)
+  })
+
+  var widest: Size = 0
+  for at, width in widths {
+    if width.compare(widths[widest]) > 0 { widest = at }
+  }
+
+  widest
+}
+
 // Whether the true value could be `candidate`. This is what a reading means.
 pub spec fn Reading.allows(self, candidate: Number) -> Bool {
   size = candidate.exact()

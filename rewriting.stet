@@ -1,7 +1,8 @@
-// Fits a reading to a notation, without ever narrowing its bounds.
+// Fits a reading to a notation and a precision, without ever narrowing its bounds.
 
 import ./number { Number }
-import ./reading { Margin, Measurement, Reading, Span }
+import ./precision { Precision }
+import ./reading { Limit, Margin, Measurement, Reading, Span }
 import ./writing { Exponent, Notation }
 
 pub data Rewritten {
@@ -19,7 +20,15 @@ pub PercentOfZero is Shown {
   fn text(self) -> Text { "a margin can't be written as a percentage of zero" }
 }
 
-internal data Format { notation: Notation, exponent: Exponent }
+internal data Format {
+  notation: Notation,
+  precision: Precision,
+  rounding: Round,
+  exponent: Exponent,
+}
+
+// A rounded value, and the last place that its margins may have, if there's a limit to that.
+data Center { value: Number, last_place: Int? }
 
 internal fn rewrite(original: Reading, format: Format) -> Rewritten {
   (reading, is_rounded): (Reading, Bool) = match original {
@@ -27,60 +36,166 @@ internal fn rewrite(original: Reading, format: Format) -> Rewritten {
       fitted = format.fit_measurement(measurement)
       (:measured(fitted), has_lost_precision(measurement, fitted))
     }
-    :limit(_) => (original, false)
+    :limit(limit) => {
+      // Any other direction would claim more than the original did.
+      outward: Round = if limit.relation.is_upper { :ceiling } else { :floor }
+      fitted = Limit { ..limit, threshold: format.precision.round(limit.threshold, outward) }
+      (:limit(fitted), fitted != limit)
+    }
   }
 
   Rewritten { text: writing.write(reading, format.notation, format.exponent), reading, is_rounded }
 }
 
 fn Format.fit_measurement(self, original: Measurement) -> Measurement {
-  value = original.value
-  margins = original.margins.map(margin => @fit_margin(margin, margin.offsets(value), value))
-  Measurement { value, margins }
+  counted = @counted_number(original) else return @fit_at(original, none)
+  place = @precision.last_place(counted) else return @fit_at(original, none)
+  fitted = @fit_at(original, place)
+
+  // A percentage is rounded to its own digits, so a carry in it is no reason to shorten the value.
+  if @notation == :percent and @precision.follows_margin() { return fitted }
+  if @counted_number(fitted) is some(number) and @precision.is_too_fine(place, number) {
+    return @fit_at(original, place + 1)
+  }
+
+  fitted
 }
 
-// Returns a margin like `original` that covers the offsets `needed` around `value`.
-fn Format.fit_margin(self, original: Margin, needed: Span, value: Number) -> Margin {
-  span = @shape(needed)
+// Returns the number whose digits the precision counts. Among margins that's the smallest side that
+// isn't zero, so that no margin is rounded up to many times its size.
+fn Format.counted_number(self, measurement: Measurement) -> Number? {
+  if not @precision.follows_margin() { return measurement.value }
+
+  var smallest: Number? = none
+  for margin in measurement.margins {
+    span = @shape(margin, margin.offsets(measurement.value))
+    for side in [span.lower.abs(), span.upper.abs()] {
+      if side.is_zero() or (smallest is some(size) and size.compare(side) <= 0) { continue }
+      smallest = side
+    }
+  }
+
+  smallest
+}
+
+// Rounds the value at `last_place`, and fits margins around it that cover the original's bounds.
+fn Format.fit_at(self, original: Measurement, last_place: Int?) -> Measurement {
+  value = if last_place is some(place) {
+    original.value.rounded(place, @rounding)
+  } else {
+    original.value
+  }
+
+  center = Center { value, last_place }
+  if not original.margins.is_empty() { return @fit_around(original, center) }
+  if value.compare(original.value) == 0 { return Measurement { value } }
+
+  // A bare number that has moved needs a margin, to reach back to where it was.
+  zero = Margin.symmetric(Number.zero().shifted(original.value.place))
+  @fit_around(Measurement { value: original.value, margins: [zero] }, center)
+}
+
+// Each margin covers what it did before. The widest also makes up for the value having moved, since
+// that distorts it the least, but only as far as rounding the others outward hasn't already.
+fn Format.fit_around(self, original: Measurement, center: Center) -> Measurement {
+  require not original.margins.is_empty()
+
+  var margins =
+    original.margins.map(margin => { @fit_margin(margin, margin.offsets(original.value), center) })
+
+  at = original.widest_margin()
+  _ = margins.remove(at)
+  reached = Measurement { value: center.value, margins }.span()
+  wanted = original.span()
+  own = original.margins[at].offsets(original.value)
+  needed = Span {
+    lower: own.lower.at_most(wanted.lower.subtract(reached.lower)),
+    upper: own.upper.at_least(wanted.upper.subtract(reached.upper)),
+  }
+
+  margins.insert(at, @fit_margin(original.margins[at], needed, center))
+  Measurement { value: center.value, margins }
+}
+
+// Returns a margin like `original` that covers the offsets `needed`.
+fn Format.fit_margin(self, original: Margin, needed: Span, center: Center) -> Margin {
+  span = @shape(original, needed)
 
   // Both sides go outward, so the lower one is fitted as its mirror image.
-  lower =
-    @fit_side(span.lower.negated(), original.lower.negated(), original.is_percent, value).negated()
-  upper = @fit_side(span.upper, original.upper, original.is_percent, value)
-  Margin { lower, upper, is_percent: @notation == :percent, label: original.label }
+  mirrored = @fit_side(span.lower.negated(), original.lower.negated(), original.is_percent, center)
+  upper = @fit_side(span.upper, original.upper, original.is_percent, center)
+  Margin {
+    lower: mirrored.negated(),
+    upper,
+    is_percent: @notation == :percent,
+    label: original.label,
+  }
 }
 
-// Widens the narrower side, if the margin has to be symmetric.
-fn Format.shape(self, needed: Span) -> Span {
-  if @notation != :symmetric { return needed }
+// Widens the narrower side of `needed`, if the margin has to become or stay symmetric.
+fn Format.shape(self, original: Margin, needed: Span) -> Span {
+  is_symmetric = match @notation {
+    :symmetric => true
+    :lopsided => false
+    :parentheses | :plus_minus | :percent => original.is_symmetric()
+  }
+
+  if not is_symmetric { return needed }
   size = needed.upper.at_least(needed.lower.negated())
   Span { lower: size.negated(), upper: size }
 }
 
-// Returns what to write for an upper offset of `needed`, in place of the number `written`.
+// Returns what to write for an upper offset of at least `needed`, in place of the number `written`.
 fn Format.fit_side(
   self,
   needed: Number,
   written: Number,
   was_percent: Bool,
+  center: Center,
+) -> Number {
+  if @notation == :percent {
+    is_still_right = was_percent and written.percent_of(center.value).compare(needed) == 0
+    return @fit_percent(needed, written, is_still_right, center.value)
+  }
+
+  size = if center.last_place is some(place) { needed.rounded(place, :ceiling) } else { needed }
+
+  // Parentheses count the value's last digits, so 1.234 ± 0.01 is 1.234(10).
+  if @notation == :parentheses { size.padded(center.value.place) } else { size }
+}
+
+fn Format.fit_percent(
+  self,
+  needed: Number,
+  written: Number,
+  is_still_right: Bool,
   value: Number,
 ) -> Number {
-  match @notation {
-    :percent if was_percent and written.percent_of(value).compare(needed) == 0 => written.padded(0)
-    :percent => to_percent(needed, value, written.significant_digits()).padded(0)
-    // Parentheses count the value's last digits, so 1.234 ± 0.01 is 1.234(10).
-    :parentheses => needed.padded(value.place)
-    :plus_minus | :symmetric | :lopsided => needed
+  // One digit of a percentage that never ends could nearly double the margin.
+  fewest_digits = if @precision is :margin_digits(count) { Int(count) } else { 2 }
+  percent = if is_still_right {
+    written
+  } else {
+    to_percent(needed, value, written.significant_digits(), fewest_digits)
   }
+
+  shortened = if @precision.follows_margin() {
+    @precision.round(percent, :ceiling)
+  } else {
+    percent
+  }
+
+  // A percentage is written without an exponent.
+  shortened.padded(0)
 }
 
 // Returns `offset` as a percentage of `value`, with at least `digits` digits. One that would never
-// end is rounded up to that many, or to two, since one digit could nearly double the margin.
-fn to_percent(offset: Number, value: Number, digits: Size) -> Number {
+// end is rounded up to that many, or to `fewest_inexact` if that's more.
+fn to_percent(offset: Number, value: Number, digits: Size, fewest_inexact: Size) -> Number {
   if offset.is_zero() { return Number.zero() }
   if value.is_zero() { fail PercentOfZero {} }
 
-  inexact_digits = max(digits, 2)
+  inexact_digits = max(digits, fewest_inexact)
   percent = offset.as_percent_of(value, inexact_digits)
   if percent.percent_of(value).compare(offset) == 0 {
     percent.trimmed(percent.place_of_digit(digits))
@@ -92,7 +207,21 @@ fn to_percent(offset: Number, value: Number, digits: Size) -> Number {
 fn has_lost_precision(before: Measurement, after: Measurement) -> Bool {
   old_span = before.span()
   new_span = after.span()
-  after.value != before.value
-    or new_span.lower.compare(old_span.lower) != 0
-    or new_span.upper.compare(old_span.upper) != 0
+  if after.value != before.value { return true }
+  if new_span.lower.compare(old_span.lower) != 0 { return true }
+  if new_span.upper.compare(old_span.upper) != 0 { return true }
+
+  // ± 0.5 has the same bounds as ± 0.50, but says less.
+  for at, margin in before.margins {
+    fitted = after.margins[at]
+    if is_shorter(fitted.lower, margin.lower) or is_shorter(fitted.upper, margin.upper) {
+      return true
+    }
+  }
+
+  false
+}
+
+fn is_shorter(side: Number, original: Number) -> Bool {
+  0 < side.significant_digits() < original.significant_digits()
 }

@@ -5,6 +5,7 @@ pub module
 
 import ./number
 import ./parsing
+import ./precision as rules
 import ./reading
 import ./rewriting
 import ./writing
@@ -22,6 +23,8 @@ pub type ParseError = parsing.ParseError
 pub type Problem = parsing.Problem
 pub type Notation = writing.Notation
 pub type Exponent = writing.Exponent
+pub type Precision = rules.Precision
+pub type Digits = rules.Digits
 pub type Rewritten = rewriting.Rewritten
 pub type PercentOfZero = rewriting.PercentOfZero
 
@@ -39,9 +42,15 @@ pub fn parse_number(text: Str, max_digits: u32 = default_max_digits) -> Number f
   parsing.parse_number(text, max_digits)
 }
 
-// Writes a reading in a notation. The new bounds always contain the old ones, and a limit stays a
-// limit in every notation.
-pub fn rewrite(original: Reading, notation: Notation, exponent: Exponent = :automatic) -> Rewritten
-    fails PercentOfZero {
-  rewriting.rewrite(original, rewriting.Format { notation, exponent })
+// Writes a reading in a notation, with no more digits than `precision` allows. `rounding` is for
+// the value alone. Margins and limits always go outward, so the new bounds contain the old ones. A
+// limit stays a limit in every notation. Only `:percent` can fail.
+pub fn rewrite(
+  original: Reading,
+  notation: Notation,
+  precision: Precision = :as_written,
+  rounding: Round = :half_even,
+  exponent: Exponent = :automatic,
+) -> Rewritten fails PercentOfZero {
+  rewriting.rewrite(original, rewriting.Format { notation, precision, rounding, exponent })
 }

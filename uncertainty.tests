@@ -1,6 +1,11 @@
 // Returns the new text, after "≈ " if it was rounded.
-fn rewritten(text: Str, notation: Notation) -> Text {
-  result = rewrite(parse(text), notation)
+fn rewritten(
+  text: Str,
+  notation: Notation,
+  precision: Precision = :as_written,
+  rounding: Round = :half_even,
+) -> Text {
+  result = rewrite(parse(text), notation, precision, rounding)
   expect parse(result.text) == result.reading
   if result.is_rounded { "≈ {result.text}" } else { result.text }
 }
@@ -52,4 +57,73 @@ test "a percentage that never ends is rounded outward" {
 test "no percentage of zero covers a margin" {
   expect rewrite(parse("0.0 ± 0.1"), :percent) fails PercentOfZero {}
   expect rewritten("0.0 ± 5%", :percent) == "0.0 ± 5%"
+}
+
+test "a margin grows by as much as the value moves" {
+  expect rewritten("1.2345(12)", :parentheses, :margin_digits(1)) == "≈ 1.234(2)"
+  expect rewritten("1.2345(18)", :parentheses, :margin_digits(1)) == "≈ 1.234(3)"
+  expect rewritten("1234 ± 56", :plus_minus, :margin_digits(1)) == "≈ (1.23 ± 0.06)e3"
+  expect rewritten("5.04 +0.20/-0.10", :plus_minus, :decimals(1)) == "≈ 5.0 +0.3/-0.1"
+  expect rewritten("5.04 ± 0.10", :lopsided, :decimals(1)) == "≈ 5.0 +0.2/-0.1"
+}
+
+test "the rounding mode moves the value, and never a margin inward" {
+  expect rewritten("1.25 ± 0.11", :plus_minus, :decimals(1), :half_even) == "≈ 1.2 ± 0.2"
+  expect rewritten("1.25 ± 0.11", :plus_minus, :decimals(1), :half_up) == "≈ 1.3 ± 0.2"
+  expect rewritten("-1.29 ± 0.12", :plus_minus, :decimals(1), :down) == "≈ -1.2 ± 0.3"
+}
+
+test "asking for more digits than there are changes nothing" {
+  precision = each(Precision.decimals(5), :value_digits(9), :margin_digits(2))
+  expect rewritten("1.2 ± 0.05", :plus_minus, precision) == "1.2 ± 0.05"
+  expect rewritten("1.20", :plus_minus, precision) == "1.20"
+}
+
+test "dropping a zero counts as rounding" {
+  expect rewritten("1.20", :plus_minus, :decimals(1)) == "≈ 1.2"
+  expect rewritten("1.2 ± 0.50", :plus_minus, :margin_digits(1)) == "≈ 1.2 ± 0.5"
+  expect rewritten("<0.050", :plus_minus, :decimals(2)) == "≈ <0.05"
+}
+
+test "a bare number that's rounded gets a margin that reaches its old value" {
+  expect rewritten("1.234", :plus_minus, :decimals(2)) == "≈ 1.23 ± 0.01"
+  expect rewritten("1.234", :lopsided, :decimals(2)) == "≈ 1.23 +0.01/-0.00"
+  expect rewritten("1.234", :plus_minus, :margin_digits(1)) == "1.234"
+}
+
+test "a carry doesn't leave more digits than were asked for" {
+  expect rewritten("9.96 ± 0.02", :plus_minus, :value_digits(2)) == "≈ 10 ± 1"
+  expect rewritten("1.200 ± 0.096", :plus_minus, :margin_digits(1)) == "≈ 1.2 ± 0.1"
+  expect rewritten("1.200 ± 0.096", :plus_minus, :particle_data_group) == "≈ 1.20 ± 0.10"
+}
+
+test "the smallest margin sets the digits" {
+  expect rewritten("5.000 ± 0.523 ± 0.031", :plus_minus, :margin_digits(1))
+    == "≈ 5.00 ± 0.53 ± 0.04"
+  expect rewritten("5.00 +0.52/-0.03", :symmetric, :margin_digits(1)) == "≈ 5.0 ± 0.6"
+  expect rewritten("25.000 +0.021/0", :plus_minus, :margin_digits(1)) == "≈ 25.00 +0.03/-0"
+}
+
+test "the widest margin makes up for the value's move, if the others haven't" {
+  expect rewritten("12.34 ± 0.20 (a) ± 0.40 (b)", :plus_minus, :decimals(1))
+    == "≈ 12.3 ± 0.2 (a) ± 0.5 (b)"
+
+  expect rewritten("12.34 ± 0.21 (a) ± 0.40 (b)", :plus_minus, :decimals(1))
+    == "≈ 12.3 ± 0.3 (a) ± 0.4 (b)"
+}
+
+test "a percentage is rounded to its own digits" {
+  expect rewritten("12.3 ± 2%", :percent, :margin_digits(1)) == "12.3 ± 2%"
+  expect rewritten("12.34 ± 2%", :percent, :margin_digits(1)) == "≈ 12.3 ± 3%"
+  expect rewritten("10.12 ± 0.096", :percent, :margin_digits(1)) == "≈ 10.12 ± 1%"
+  expect rewritten("3 ± 1", :percent, :margin_digits(4)) == "≈ 3 ± 33.34%"
+  expect rewrite(parse("0.04 ± 0.01"), :percent, :decimals(1)) fails PercentOfZero {}
+}
+
+test "a limit is rounded outward, whatever the mode" {
+  rounding = each(Round.all)
+  expect rewritten("<0.0501", :plus_minus, :decimals(2), rounding) == "≈ <0.06"
+  expect rewritten(">0.0599", :parentheses, :margin_digits(1), rounding) == "≈ >0.05"
+  expect rewritten("≤-0.0599", :percent, :value_digits(1), rounding) == "≈ ≤-0.05"
+  expect rewritten("≥0.004", :symmetric, :decimals(1), rounding) == "≈ ≥0.0"
 }
