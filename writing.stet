@@ -19,8 +19,9 @@ pub type Notation = parentheses | plus_minus | symmetric | lopsided | percent
 // - `engineering`: a multiple of three
 pub type Exponent = automatic | plain | scientific | engineering
 
-// For `parentheses`, no margin may be a percentage or end before the value does.
 internal fn write(reading: Reading, notation: Notation, style: Exponent) -> Text {
+  require notation != :parentheses or fits_parentheses(reading)
+
   match reading {
     :measured(measurement) => write_measurement(measurement, notation, style)
     :limit(limit) => {
@@ -28,6 +29,14 @@ internal fn write(reading: Reading, notation: Notation, style: Exponent) -> Text
       "{limit.relation.symbol}{limit.threshold.mantissa(exponent)}{suffix(exponent)}"
     }
   }
+}
+
+// Parentheses can't hold a percentage, or a margin that ends before the value does.
+fn fits_parentheses(reading: Reading) -> Bool {
+  :measured(measurement) = reading else return true
+  measurement.margins.all(margin => {
+    not margin.is_percent and max(margin.lower.place, margin.upper.place) <= measurement.value.place
+  })
 }
 
 fn write_measurement(measurement: Measurement, notation: Notation, style: Exponent) -> Text {
@@ -51,8 +60,6 @@ fn write_measurement(measurement: Measurement, notation: Notation, style: Expone
 }
 
 fn in_parentheses(margin: Margin, value: Number, exponent: Int) -> Text {
-  require not margin.is_percent, max(margin.lower.place, margin.upper.place) <= value.place
-
   // A margin that's finer than the value is written with its point, as in 1.2(0.05), since 1.20(5)
   // would add a digit to the value.
   counts_last_digits = margin.lower.place == value.place and margin.upper.place == value.place
