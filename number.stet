@@ -126,6 +126,30 @@ pub spec fn exact_share(percent: Number, whole: Number) -> Int {
     * unit(percent.place + whole.place - 2)
 }
 
+// A percentage is a hundredth of a product, so a larger one gives a share that's no smaller.
+pub proof fn shares_keep_order(smaller: Number, larger: Number, whole: Number) {
+  require smaller.exact() <= larger.exact()
+  claim exact_share(smaller, whole) <= exact_share(larger, whole)
+
+  share_is_a_product(smaller, whole)
+  share_is_a_product(larger, whole)
+}
+
+// This ties `exact_share` to its plain meaning, since unit(2) is the number 100.
+pub proof fn share_is_a_product(percent: Number, whole: Number) {
+  claim exact_share(percent, whole) * unit(2) == percent.exact() * whole.exact().abs()
+
+  units_multiply(percent.place, whole.place)
+}
+
+proof fn units_multiply(a: Int, b: Int) {
+  require a >= Int.min_value(), b >= Int.min_value()
+  claim unit(a + b - 2) * unit(2) == unit(a) * unit(b)
+
+  big.exponents_add(10, a + (1 << 65), b + (1 << 65))
+  big.exponents_add(10, a + b - 2 + (1 << 65), 2 + (1 << 65))
+}
+
 // Returns this many percent of `whole`, whose sign is ignored. The result is exact. It only ends in
 // a zero that's needed to reach the last digit of `whole`, or to have as many digits as this does.
 internal fn Number.percent_of(self, whole: Number) -> Number {

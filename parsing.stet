@@ -195,6 +195,8 @@ fn Parser.lopsided(edit self, setting: Setting) -> Margin? {
   one = signed(first.number, first_sign)
   other = signed(second.number, second_sign)
   (lower, upper) = if other.compare(one) <= 0 { (other, one) } else { (one, other) }
+
+  // allow(slow-guard): it's one more comparison of two numbers that max_digits limits.
   Margin { lower, upper, is_percent: first.is_percent or second.is_percent }
 }
 

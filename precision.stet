@@ -5,7 +5,8 @@ import ./number { Number }
 pub type Digits = u16 where it >= 1
 
 // How many digits a rewrite keeps. These only ever drop digits, so asking for more than a reading
-// has leaves it alone. A limit has just one number, and each rule counts the digits of that.
+// has leaves it alone. A limit has just one number, and each rule counts the digits of that. A
+// percentage has its own digits, which only the last two rules shorten.
 // - `as_written`: all of them
 // - `decimals(n)`: n after the point, or for a negative n, none below tens, hundreds and so on
 // - `value_digits(n)`: n significant digits of the value, and the margins end where it does

@@ -134,6 +134,29 @@ pub spec fn Reading.allows(self, candidate: Number) -> Bool {
   }
 }
 
+// Whether each of the original's margins is still in its place, with its label, and no narrower.
+pub spec fn Measurement.keeps_margins_of(self, original: Measurement) -> Bool {
+  @margins.size == original.margins.size and every at, before in original.margins {
+    @margins[at].label == before.label
+      and @margins[at].lower_offset(@value) <= before.lower_offset(original.value)
+      and @margins[at].upper_offset(@value) >= before.upper_offset(original.value)
+  }
+}
+
+// Whether this says nothing that the original didn't: its bounds are no tighter, and its value has
+// no extra digits.
+pub spec fn Measurement.covers(self, original: Measurement) -> Bool {
+  @lowest() <= original.lowest()
+    and @highest() >= original.highest()
+    and @value.place >= original.value.place
+    and (original.margins.is_empty() or @keeps_margins_of(original))
+}
+
+pub spec fn Limit.covers(self, original: Limit) -> Bool {
+  moved = @threshold.exact() - original.threshold.exact()
+  @relation == original.relation and if @relation.is_upper { moved >= 0 } else { moved <= 0 }
+}
+
 // Returns the measured value. A limit has none.
 pub fn Reading.value(self) -> Number? {
   claim match self {

@@ -1,6 +1,6 @@
 // Fits a reading to a notation and a precision, without ever narrowing its bounds.
 
-import ./number { Number }
+import ./number { Number, exact_share, shares_keep_order }
 import ./precision { Precision }
 import ./reading { Limit, Margin, Measurement, Reading, Span }
 import ./writing { Exponent, Notation }
@@ -30,7 +30,30 @@ internal data Format {
 // A rounded value, and the last place that its margins may have, if there's a limit to that.
 data Center { value: Number, last_place: Int? }
 
+// Whether `rewritten` is the same kind of reading, says no more, and admits to any difference.
+spec fn is_faithful(original: Reading, rewritten: Rewritten) -> Bool {
+  match (original, rewritten.reading) {
+    (:measured(before), :measured(after)) =>
+      after.covers(before) and (rewritten.is_rounded or says_the_same(before, after))
+    (:limit(before), :limit(after)) =>
+      after.covers(before) and (rewritten.is_rounded or after == before)
+    _ => false
+  }
+}
+
+spec fn says_the_same(before: Measurement, after: Measurement) -> Bool {
+  after.value == before.value
+    and after.lowest() == before.lowest()
+    and after.highest() == before.highest()
+}
+
 internal fn rewrite(original: Reading, format: Format) -> Rewritten {
+  claim if fails { format.notation == :percent }
+  claim if succeeds { is_faithful(original, result) }
+  claim if succeeds and format.precision == :as_written {
+    result.reading.value() == original.value()
+  }
+
   (reading, is_rounded): (Reading, Bool) = match original {
     :measured(measurement) => {
       fitted = format.fit_measurement(measurement)
@@ -48,6 +71,10 @@ internal fn rewrite(original: Reading, format: Format) -> Rewritten {
 }
 
 fn Format.fit_measurement(self, original: Measurement) -> Measurement {
+  claim if fails { @notation == :percent }
+  claim if succeeds { result.covers(original) }
+  claim if succeeds and @precision == :as_written { result.value == original.value }
+
   counted = @counted_number(original) else return @fit_at(original, none)
   place = @precision.last_place(counted) else return @fit_at(original, none)
   fitted = @fit_at(original, place)
@@ -80,6 +107,10 @@ fn Format.counted_number(self, measurement: Measurement) -> Number? {
 
 // Rounds the value at `last_place`, and fits margins around it that cover the original's bounds.
 fn Format.fit_at(self, original: Measurement, last_place: Int?) -> Measurement {
+  claim if fails { @notation == :percent }
+  claim if succeeds { result.covers(original) }
+  claim if succeeds and last_place is none { result.value == original.value }
+
   value = if last_place is some(place) {
     original.value.rounded(place, @rounding)
   } else {
@@ -99,9 +130,17 @@ fn Format.fit_at(self, original: Measurement, last_place: Int?) -> Measurement {
 // that distorts it the least, but only as far as rounding the others outward hasn't already.
 fn Format.fit_around(self, original: Measurement, center: Center) -> Measurement {
   require not original.margins.is_empty()
+  claim if fails { @notation == :percent }
+  claim if succeeds {
+    result.value == center.value and result.keeps_margins_of(original)
+  }
+
+  claim if succeeds {
+    result.lowest() <= original.lowest() and result.highest() >= original.highest()
+  }
 
   var margins =
-    original.margins.map(margin => { @fit_margin(margin, margin.offsets(original.value), center) })
+    original.margins.map(margin => @fit_margin(margin, margin.offsets(original.value), center))
 
   at = original.widest_margin()
   _ = margins.remove(at)
@@ -119,6 +158,13 @@ fn Format.fit_around(self, original: Measurement, center: Center) -> Measurement
 
 // Returns a margin like `original` that covers the offsets `needed`.
 fn Format.fit_margin(self, original: Margin, needed: Span, center: Center) -> Margin {
+  claim if fails { @notation == :percent }
+  claim if succeeds {
+    result.label == original.label
+      and result.lower_offset(center.value) <= needed.lower.exact()
+      and result.upper_offset(center.value) >= needed.upper.exact()
+  }
+
   span = @shape(original, needed)
 
   // Both sides go outward, so the lower one is fitted as its mirror image.
@@ -134,6 +180,9 @@ fn Format.fit_margin(self, original: Margin, needed: Span, center: Center) -> Ma
 
 // Widens the narrower side of `needed`, if the margin has to become or stay symmetric.
 fn Format.shape(self, original: Margin, needed: Span) -> Span {
+  claim result.lower.exact() <= needed.lower.exact()
+    and result.upper.exact() >= needed.upper.exact()
+
   is_symmetric = match @notation {
     :symmetric => true
     :lopsided => false
@@ -153,9 +202,15 @@ fn Format.fit_side(
   was_percent: Bool,
   center: Center,
 ) -> Number {
+  claim if fails { @notation == :percent }
+  claim if succeeds and @notation == :percent {
+    exact_share(result, center.value) >= needed.exact()
+  }
+
+  claim if succeeds and @notation != :percent { result.exact() >= needed.exact() }
+
   if @notation == :percent {
-    is_still_right = was_percent and written.percent_of(center.value).compare(needed) == 0
-    return @fit_percent(needed, written, is_still_right, center.value)
+    return @fit_percent(needed, written, was_percent, center.value)
   }
 
   size = if center.last_place is some(place) { needed.rounded(place, :ceiling) } else { needed }
@@ -168,12 +223,14 @@ fn Format.fit_percent(
   self,
   needed: Number,
   written: Number,
-  is_still_right: Bool,
+  was_percent: Bool,
   value: Number,
 ) -> Number {
+  claim if succeeds { exact_share(result, value) >= needed.exact() }
+
   // One digit of a percentage that never ends could nearly double the margin.
   fewest_digits = if @precision is :margin_digits(count) { Int(count) } else { 2 }
-  percent = if is_still_right {
+  percent = if was_percent and written.percent_of(value).compare(needed) == 0 {
     written
   } else {
     to_percent(needed, value, written.significant_digits(), fewest_digits)
@@ -186,25 +243,34 @@ fn Format.fit_percent(
   }
 
   // A percentage is written without an exponent.
-  shortened.padded(0)
+  padded = shortened.padded(0)
+  proof shares_keep_order(percent, padded, value)
+  padded
 }
 
 // Returns `offset` as a percentage of `value`, with at least `digits` digits. One that would never
 // end is rounded up to that many, or to `fewest_inexact` if that's more.
 fn to_percent(offset: Number, value: Number, digits: Size, fewest_inexact: Size) -> Number {
+  claim if succeeds { exact_share(result, value) >= offset.exact() }
+
   if offset.is_zero() { return Number.zero() }
   if value.is_zero() { fail PercentOfZero {} }
 
   inexact_digits = max(digits, fewest_inexact)
   percent = offset.as_percent_of(value, inexact_digits)
-  if percent.percent_of(value).compare(offset) == 0 {
+  shortened = if percent.percent_of(value).compare(offset) == 0 {
     percent.trimmed(percent.place_of_digit(digits))
   } else {
     percent.rounded(percent.place_of_digit(inexact_digits), :ceiling)
   }
+
+  proof shares_keep_order(percent, shortened, value)
+  shortened
 }
 
 fn has_lost_precision(before: Measurement, after: Measurement) -> Bool {
+  claim result or says_the_same(before, after)
+
   old_span = before.span()
   new_span = after.span()
   if after.value != before.value { return true }

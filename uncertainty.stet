@@ -52,5 +52,36 @@ pub fn rewrite(
   rounding: Round = :half_even,
   exponent: Exponent = :automatic,
 ) -> Rewritten fails PercentOfZero {
+  claim if fails { notation == :percent }
+
+  // The new bounds contain the old ones.
+  claim if succeeds {
+    every candidate: Number {
+      if original.allows(candidate) { result.reading.allows(candidate) }
+    }
+  }
+
+  // A limit stays the same kind of limit.
+  claim if succeeds and original is :limit(before) {
+    result.reading is :limit(after) and after.relation == before.relation
+  }
+
+  // A measurement gains no digit in its value, and keeps each of its margins.
+  claim if succeeds and original is :measured(before) {
+    result.reading is :measured(after)
+      and after.value.place >= before.value.place
+      and (before.margins.is_empty() or after.keeps_margins_of(before))
+  }
+
+  // A change of notation alone keeps the value, digit for digit.
+  claim if succeeds and precision == :as_written { result.reading.value() == original.value() }
+
+  // A result that doesn't say it was rounded has the same value, digit for digit, and bounds.
+  claim if succeeds and not result.is_rounded {
+    result.reading.value() == original.value() and every candidate: Number {
+      result.reading.allows(candidate) == original.allows(candidate)
+    }
+  }
+
   rewriting.rewrite(original, rewriting.Format { notation, precision, rounding, exponent })
 }
