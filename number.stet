@@ -24,8 +24,6 @@ pub spec fn Number.exact(self) -> Int { @coefficient.value() * unit(@place) }
 proof fn units_differ_by_a_power(coarse: Int, fine: Int) {
   require -(1 << 65) <= fine <= coarse
   claim unit(coarse) == big.power(10, coarse - fine) * unit(fine)
-
-  big.exponents_add(10, coarse - fine, fine + (1 << 65))
 }
 
 pub fn Number.new(take coefficient: Integer, place: i32) -> Number { Number { coefficient, place } }
