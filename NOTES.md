@@ -14,3 +14,18 @@
 5. A rewrite never gives my value a digit that I didn't write, and never drops, relabels or narrows a margin.
 6. The text of a rewrite reads back as exactly the reading that came with it.
 7. Text that's malformed or could mean two things is refused, and never guessed at.
+
+## Other rules
+- Zero has no sign and no significant digits, so `-0.00` is read as `0.00`. Its place still shows its precision.
+- A percentage is of the value's magnitude, so its upper side is still upward when the value is negative.
+- A label starts with a letter, and holds no parentheses or control characters. One that starts with `x10` is refused, since it's probably an exponent.
+- Parenthesized digits can't follow a ± or lopsided margin, since the 5 in `12.3 ± 0.4 (5)` is often a count. `(1.23)` is refused, since in accounts it's negative.
+- A lopsided margin needs both sides. Without a slash their signs have to differ, so ranges and dates are refused.
+- An exponent after a closing parenthesis or a percent sign is shared, unless a number already has its own, which is refused.
+- In parentheses, a margin that ends before the value does gains zeros: `1.234 ± 0.01` is `1.234(10)`. That isn't rounding.
+- A bare number whose value is moved by rounding gains a margin that reaches back to it: `1.234` at two decimals is `1.23 ± 0.01`.
+- With several margins, the widest one makes up for the value having moved.
+- A symmetric margin stays symmetric when it's rounded, except in `:lopsided` notation.
+- A percentage is exact if a decimal can be. Otherwise it's rounded outward to as many digits as the margin had, and at least two. Only `:margin_digits` and `:particle_data_group` shorten it.
+- On a limit, the precision rules count the digits of its threshold. On a bare number, those that count a margin's digits do nothing.
+- A rewrite isn't held to `max_digits`, so reading back a number that was close to it may need a larger one.

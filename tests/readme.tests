@@ -1,0 +1,61 @@
+// The examples in README.md.
+
+import uncertainty {
+  Margin, Measurement, Notation, Precision, Reading, parse, parse_number, rewrite,
+}
+
+test "each listed spelling has the bounds that it should" {
+  (text, bounds) = each(
+    ("-.5", "[-0.5, -0.5]"),
+    ("1.234(+5/-3)", "[1.231, 1.239]"),
+    ("12.3(1.2)", "[11.1, 13.5]"),
+    ("5 +0.2 -0.1", "[4.9, 5.2]"),
+    ("25 0/-0.1", "[24.9, 25]"),
+    ("125.11 ± 0.09 (stat) ± 0.06 (syst)", "[124.96, 125.26]"),
+    ("1.23(4) × 10^-5", "[1.19e-5, 1.27e-5]"),
+    ("(1.23 ± 0.04) × 10⁻⁵", "[1.19e-5, 1.27e-5]"),
+    ("1.23e-5 ± 4e-7", "[1.19e-5, 1.27e-5]"),
+    (">3e8", "(3e8, ∞)"),
+  )
+
+  expect "{parse(text).bounds()}" == bounds
+}
+
+test "the table of notations" {
+  (notation, lopsided, symmetric) = each(
+    (Notation.parentheses, "5.0(+2/-1)", "200(3)"),
+    (Notation.plus_minus, "5.0 +0.2/-0.1", "200 ± 3"),
+    (Notation.symmetric, "5.0 ± 0.2", "200 ± 3"),
+    (Notation.lopsided, "5.0 +0.2/-0.1", "200 +3/-3"),
+    (Notation.percent, "5.0 +4%/-2%", "200 ± 1.5%"),
+  )
+
+  result = rewrite(parse("5.0 +0.2/-0.1"), notation)
+  expect result.text == lopsided
+  expect result.is_rounded == (notation == :symmetric)
+  expect rewrite(parse("200 ± 3"), notation).text == symmetric
+}
+
+test "the table of precisions" {
+  (precision, text) = each(
+    (Precision.as_written, "1.23456 ± 0.00123"),
+    (Precision.decimals(2), "1.23 ± 0.01"),
+    (Precision.value_digits(4), "1.235 ± 0.002"),
+    (Precision.margin_digits(2), "1.2346 ± 0.0013"),
+    (Precision.particle_data_group, "1.2346 ± 0.0013"),
+  )
+
+  expect rewrite(parse("1.23456 ± 0.00123"), :plus_minus, precision).text == text
+}
+
+test "a reading can be built from its numbers" {
+  margin = Margin.symmetric(parse_number("4e-05"), label: "fit")
+  reading = Reading.measured(Measurement { value: parse_number("1.00000"), margins: [margin] })
+  expect rewrite(reading, :parentheses).text == "1.00000(4)(fit)"
+}
+
+test "the longest numbers that are allowed can be rewritten" {
+  reading = parse("{"7".repeat(2_500)}.{"3".repeat(2_500)} ± 1e-4999 ± {"9".repeat(5_000)}%")
+  result = rewrite(reading, each(Notation.all))
+  expect parse(result.text, max_digits: 20_000) == result.reading
+}
