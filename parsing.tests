@@ -185,7 +185,11 @@ test "a broken exponent is refused" {
   }
 
   expect read(each("1e2e3", "1e2.5", "1e2(3)e4")) fails ParseError { problem: :unexpected_text, .. }
-  expect read("1.2 ± 0.3 (x10^4)") fails ParseError { problem: :bad_label, .. }
+  expect read(each("1.2 ± 0.3 (x10^4)", "7 ± 2(e-2)", "7(2)(E3)")) fails ParseError {
+    problem: :bad_label,
+    ..,
+  }
+
   expect read("(1.23)") fails ParseError { problem: :expected_margin, offset: 5 }
 }
 
@@ -201,4 +205,8 @@ test "a short text can't ask for a huge number" {
 
   expect read(text) fails ParseError { problem: :too_many_digits(5_000), .. }
   expect read("1e4999 ± 1e-4999").bounds().has(decimal(1, 4999))
+}
+
+test "a comparison in a label doesn't make a limit" {
+  expect read(each("7 ± 2(e-2<)", "7 ± 2 (p<0.05)")).value() == decimal(7, 0)
 }

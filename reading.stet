@@ -45,11 +45,16 @@ internal fn is_label(text: Str) -> Bool {
   chars = text.char_list()
   [first, ..] = chars else return false
 
-  // Taking the (x10^3) of a table's heading for a label would lose a factor of 1,000.
-  if text.replace(" ", "").lower_ascii().starts_with("x10") { return false }
   unicode.is_letter(first)
+    and not looks_like_exponent(text)
     and text == unicode.trim(text)
     and not chars.any(char => char is '(' | ')' or char.is_unsafe_to_print())
+}
+
+// Taking (x10^3) or (e-3) for a label would lose a factor of 1,000.
+fn looks_like_exponent(text: Str) -> Bool {
+  plain = text.replace(" ", "").replace("−", "-").replace("–", "-").lower_ascii()
+  plain.starts_with("x10") or plain.strip_prefix("e")?.to_int() is not none
 }
 
 // Returns the margin ± `size`. The sign of `size` is ignored.

@@ -208,7 +208,12 @@ test "any jumble is refused, or survives a rewrite" (before: Token?, tokens: Lis
   for token in tokens.first_items(8) {
     text.add(token.spelling)
     reading = parse(text) catch _ { continue }
-    expect (reading is :limit(_)) == text.contains("<")
+    if reading is :measured(measurement) {
+      expect text.count("<") == measurement.margins.sum(margin => margin.label?.count("<") else 0)
+    } else {
+      expect text.starts_with("<")
+    }
+
     for notation in Notation.all {
       result = rewrite(reading, notation)
       expect parse(result.text) == result.reading
