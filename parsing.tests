@@ -54,6 +54,106 @@ test "a limit is read as a limit" {
   expect read(text) == :limit(Limit { relation, threshold: decimal(50, -3) })
 }
 
+// The tests of spellings each end by comparing their list with the parser's, so that a new spelling
+// can't go unchecked.
+test "each spelling of a limit has its side, and allows its threshold or doesn't" {
+  spellings: List<(Text, Text)> = [
+    ("<", "(-∞, 0.050)"),
+    ("<=", "(-∞, 0.050]"),
+    ("≤", "(-∞, 0.050]"),
+    ("⩽", "(-∞, 0.050]"),
+    (">", "(0.050, ∞)"),
+    (">=", "[0.050, ∞)"),
+    ("≥", "[0.050, ∞)"),
+    ("⩾", "[0.050, ∞)"),
+  ]
+
+  for (sign, expected) in spellings {
+    for text in ["{sign}0.050", " {sign} .050"] { expect bounds(text) == expected }
+  }
+
+  expect relation_signs.map(((sign, _)) => sign).sorted()
+    == spellings.map(((sign, _)) => sign).sorted()
+}
+
+test "each minus sign works on a value, a limit, a side and an exponent" {
+  signs: List<Text> = ["-", "\u{2212}", "\u{2013}"]
+  for minus in signs {
+    expect read("{minus}5") == measured(decimal(-5, 0))
+    expect bounds("<{minus}5") == "(-∞, -5)"
+    expect bounds("5 +2/{minus}1") == "[4, 7]"
+    expect bounds("5({minus}1/{minus}2)") == "[3, 4]"
+    expect read("5e{minus}3") == measured(decimal(5, -3))
+    expect read("5×10^{minus}3") == measured(decimal(5, -3))
+  }
+
+  expect minus_signs.sorted() == signs.sorted()
+}
+
+test "each plus-or-minus sign reaches both ways" {
+  signs: List<Text> = ["±", "+/-", "+/\u{2212}", "+-"]
+  for sign in signs { expect bounds("5 {sign} 2") == "[3, 7]" }
+  expect plus_minus_signs.sorted() == signs.sorted()
+}
+
+test "each times sign starts an exponent" {
+  signs: List<Text> = ["×", "x", "X", "*", "\u{b7}", "\u{22c5}"]
+  for times in signs {
+    expect read("1.2 {times} 10^3") == measured(decimal(12, 2))
+    expect bounds("(5 ± 2){times}10⁻¹") == "[0.3, 0.7]"
+  }
+
+  expect times_signs.sorted() == signs.sorted()
+}
+
+test "each superscript digit has its value, in any position" {
+  spellings: List<(Text, i32)> = [
+    ("⁰", 0),
+    ("¹", 1),
+    ("²", 2),
+    ("³", 3),
+    ("⁴", 4),
+    ("⁵", 5),
+    ("⁶", 6),
+    ("⁷", 7),
+    ("⁸", 8),
+    ("⁹", 9),
+  ]
+
+  for (raised, digit) in spellings {
+    expect read("3 × 10{raised}") == measured(decimal(3, digit))
+    expect read("3 × 10⁻{raised}") == measured(decimal(3, -digit))
+    expect read("3 × 10⁺{raised}²{raised}") == measured(decimal(3, digit * 101 + 20))
+  }
+
+  expect superscript_digits.size == spellings.size
+}
+
+// Returns the characters that are accepted between two texts. It tries those up to the end of
+// Unicode's symbols, and the small and full-width forms. Spaces are allowed almost anywhere.
+fn accepted_between(before: Str, after: Str) -> Text {
+  var accepted = ""
+  for (first, last) in [(0, 0x30ff), (0xfe50, 0xffef)] {
+    for code in first..=last {
+      char = Char.of(u32(code)) else panic("these aren't surrogates")
+      if char.is_space() { continue }
+      _ = read("{before}{char}{after}") catch _ { continue }
+      accepted.push_char(char)
+    }
+  }
+
+  accepted
+}
+
+test "no other character is taken for a sign, or skipped" {
+  expect accepted_between("", " 5") == "+-<>–−≤≥⩽⩾"
+  expect accepted_between("5 ", " 2") == "Ee±"
+  expect accepted_between("5 ", " 10^2") == "*Xx·×⋅"
+  expect accepted_between("5 × 10", "") == "²³¹⁰⁴⁵⁶⁷⁸⁹"
+  expect accepted_between("5 ± 2 ", "") == "%"
+  expect accepted_between("5 +2/", " 1") == "+-–−"
+}
+
 test "a limit with a margin is neither a limit nor a measurement" {
   text = each("<0.05 ± 0.01", "<0.05 (1)", ">0.05 +0.2/-0.1")
   expect read(text) fails ParseError { problem: :margin_on_limit, offset: 6 }
