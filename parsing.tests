@@ -293,6 +293,26 @@ test "a broken exponent is refused" {
   expect read("(1.23)") fails ParseError { problem: :expected_margin, offset: 5 }
 }
 
+test "an exponent isn't taken for a label, however it's typeset" {
+  exponent = each(
+    "x\u{a0}10^3",
+    "X\u{2009}10⁻³",
+    "e\u{2009}−3",
+    "e–3",
+    "E+03",
+    "e⁻³",
+    "e^3",
+    "e99999999999999999999",
+  )
+
+  expect read("1 ± 2 ({exponent})") fails ParseError { problem: :bad_label, offset: 8 }
+}
+
+test "a label may start like an exponent" {
+  label = each("e", "e-", "e⁺", "e+e-", "exp", "E1 cut", "x", "x1")
+  expect "{read("1 ± 2 ({label})")}" == "1 ± 2 ({label})"
+}
+
 test "a short text can't ask for a huge number" {
   text = each(
     "1e5000",

@@ -53,8 +53,18 @@ internal fn is_label(text: Str) -> Bool {
 
 // Taking (x10^3) or (e-3) for a label would lose a factor of 1,000.
 fn looks_like_exponent(text: Str) -> Bool {
-  plain = text.replace(" ", "").replace("−", "-").replace("–", "-").lower_ascii()
-  plain.starts_with("x10") or plain.strip_prefix("e")?.to_int() is not none
+  chars = text.char_list().filter(char => not char.is_space())
+  match chars {
+    ['x' | 'X', '1', '0', ..] => true
+    ['e' | 'E', ..] => chars.any(is_any_digit) and chars[1..].all(is_part_of_power)
+    _ => false
+  }
+}
+
+fn is_any_digit(char: Char) -> Bool { char is '0'..='9' | '⁰' | '¹' | '²' | '³' | '⁴'..='⁹' }
+
+fn is_part_of_power(char: Char) -> Bool {
+  is_any_digit(char) or char is '^' | '+' | '-' | '−' | '–' | '⁺' | '⁻'
 }
 
 // Returns the margin ± `size`. The sign of `size` is ignored.
