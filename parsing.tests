@@ -278,6 +278,13 @@ test "an exponent that may or may not be shared is refused" {
   expect read(text) fails ParseError { problem: :ambiguous_exponent, .. }
 }
 
+test "an exponent that more margins follow belongs to its own number" {
+  expect bounds(each("1.2e3(1) ± 5%", "1.2e3 ± 1e2 ± 5%")) == "[1.04e3, 1.36e3]"
+  expect bounds("100 ± 2e1 ± 1") == "[79, 121]"
+  expect bounds("100 ± 2e1 ± 5%") == "[75, 125]"
+  expect bounds("100 +2e1/-1") == "[99, 120]"
+}
+
 test "a broken exponent is refused" {
   expect read(each("1e", "1e-", "5 x 3", "1 × 10-5", "1 × 100", "1 × 10⁻")) fails ParseError {
     problem: :expected_exponent,
