@@ -172,15 +172,52 @@ internal fn Number.as_percent_of(self, whole: Number, digits: Size) -> Number {
   Number { coefficient, place: dividend.place - whole.place + 2 }
 }
 
+// Whether this is what `rounding` makes of `original`, at this number's last place.
+pub spec fn Number.is_rounding_of(self, original: Number, rounding: Round) -> Bool {
+  opaque
+
+  is_rounded_multiple(@coefficient.value(), unit(@place), original.exact(), rounding)
+}
+
+// Whether `count` × `step` is the multiple of `step` that `rounding` chooses for `size`.
+pub spec fn is_rounded_multiple(count: Int, step: Int, size: Int, rounding: Round) -> Bool {
+  chosen = count * step
+  distance = (chosen - size).abs()
+  is_nearest = 2 * distance < step
+  is_tie = 2 * distance == step
+  distance < step and match rounding {
+    :ceiling => chosen >= size
+    :floor => chosen <= size
+    :up => chosen.abs() >= size.abs()
+    :down => chosen.abs() <= size.abs()
+    :half_up => is_nearest or (is_tie and chosen.abs() > size.abs())
+    :half_down => is_nearest or (is_tie and chosen.abs() < size.abs())
+    :half_even => is_nearest or (is_tie and count % 2 == 0)
+  }
+}
+
+proof fn rounding_ignores_scale(count: Int, step: Int, size: Int, scale: Int, rounding: Round) {
+  require step > 0, scale > 0, big.is_rounded_quotient(count, size, step, rounding)
+  claim is_rounded_multiple(count, step * scale, size * scale, rounding)
+}
+
 // Drops the digits below `place`, if there are any.
 internal fn Number.rounded(self, place: Int, rounding: Round) -> Number {
-  claim result.place == max(@place, place)
+  claim result.place == max(@place, place) and result.is_rounding_of(self, rounding)
   claim if rounding == :ceiling { result.exact() >= @exact() }
   claim if rounding == :floor { result.exact() <= @exact() }
 
   if place <= @place { return self }
   proof units_differ_by_a_power(place, @place)
   coefficient = @coefficient.div_rounded(power_of_ten(place - @place), rounding) else never
+  spec step = big.power(10, place - @place)
+  proof rounding_ignores_scale(
+    coefficient.value(),
+    step,
+    @coefficient.value(),
+    unit(@place),
+    rounding,
+  )
   Number { coefficient, place }
 }
 

@@ -40,8 +40,18 @@ internal fn Precision.last_place(self, counted: Number) -> Int? {
   }
 }
 
+// Whether `after` ends where the rule says, for the rules that name a place. No rule adds a digit.
+pub spec fn Precision.ends_as_asked(self, before: Number, after: Number) -> Bool {
+  match self {
+    :as_written => after == before
+    :decimals(count) => after.place == max(before.place, -count)
+    :value_digits(_) | :margin_digits(_) | :particle_data_group => after.place >= before.place
+  }
+}
+
 // Rounds a number that stands alone.
 internal fn Precision.round(self, number: Number, rounding: Round) -> Number {
+  claim result.is_rounding_of(number, rounding) and @ends_as_asked(number, result)
   claim if rounding == :ceiling { result.exact() >= number.exact() }
   claim if rounding == :floor { result.exact() <= number.exact() }
 

@@ -47,12 +47,23 @@ spec fn says_the_same(before: Measurement, after: Measurement) -> Bool {
     and after.highest() == before.highest()
 }
 
+// Whether the value or the threshold was rounded as this format says.
+spec fn Format.is_followed(self, original: Reading, rewritten: Reading) -> Bool {
+  match (original, rewritten) {
+    (:measured(before), :measured(after)) => after.value.is_rounding_of(before.value, @rounding)
+      and @precision.ends_as_asked(before.value, after.value)
+    (:limit(before), :limit(after)) => after.threshold.is_rounding_of(
+      before.threshold,
+      if before.relation.is_upper { :ceiling } else { :floor },
+    ) and @precision.ends_as_asked(before.threshold, after.threshold)
+    _ => false
+  }
+}
+
 internal fn rewrite(original: Reading, format: Format) -> Rewritten {
   claim if fails { format.notation == :percent }
   claim if succeeds { is_faithful(original, result) }
-  claim if succeeds and format.precision == :as_written {
-    result.reading.value() == original.value()
-  }
+  claim if succeeds { format.is_followed(original, result.reading) }
 
   (reading, is_rounded): (Reading, Bool) = match original {
     :measured(measurement) => {
@@ -73,7 +84,8 @@ internal fn rewrite(original: Reading, format: Format) -> Rewritten {
 fn Format.fit_measurement(self, original: Measurement) -> Measurement {
   claim if fails { @notation == :percent }
   claim if succeeds { result.covers(original) }
-  claim if succeeds and @precision == :as_written { result.value == original.value }
+  claim if succeeds { result.value.is_rounding_of(original.value, @rounding) }
+  claim if succeeds { @precision.ends_as_asked(original.value, result.value) }
 
   counted = @counted_number(original) else return @fit_at(original, none)
   place = @precision.last_place(counted) else return @fit_at(original, none)
@@ -109,7 +121,13 @@ fn Format.counted_number(self, measurement: Measurement) -> Number? {
 fn Format.fit_at(self, original: Measurement, last_place: Int?) -> Measurement {
   claim if fails { @notation == :percent }
   claim if succeeds { result.covers(original) }
-  claim if succeeds and last_place is none { result.value == original.value }
+  claim if succeeds { result.value.is_rounding_of(original.value, @rounding) }
+  claim if succeeds {
+    match last_place {
+      some(place) => result.value.place == max(original.value.place, place)
+      none => result.value == original.value
+    }
+  }
 
   value = if last_place is some(place) {
     original.value.rounded(place, @rounding)

@@ -73,6 +73,29 @@ pub fn rewrite(
       and (before.margins.is_empty() or after.keeps_margins_of(before))
   }
 
+  // The value is rounded once, in the mode that was asked for.
+  claim if succeeds and original is :measured(before) {
+    result.reading is :measured(after) and after.value.is_rounding_of(before.value, rounding)
+  }
+
+  // A limit's threshold moves outward by less than one in its last digit.
+  claim if succeeds and original is :limit(before) and result.reading is :limit(after) {
+    after.threshold.is_rounding_of(
+      before.threshold,
+      if before.relation is :below | :at_most { :ceiling } else { :floor },
+    )
+  }
+
+  // `:decimals` keeps as many as it names, or all that there were.
+  claim if succeeds and precision is :decimals(count) {
+    match (original, result.reading) {
+      (:measured(before), :measured(after)) => after.value.place == max(before.value.place, -count)
+      (:limit(before), :limit(after)) =>
+        after.threshold.place == max(before.threshold.place, -count)
+      _ => false
+    }
+  }
+
   // A change of notation alone keeps the value, digit for digit.
   claim if succeeds and precision == :as_written { result.reading.value() == original.value() }
 

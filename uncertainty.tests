@@ -73,6 +73,32 @@ test "the rounding mode moves the value, and never a margin inward" {
   expect rewritten("-1.29 ± 0.12", :plus_minus, :decimals(1), :down) == "≈ -1.2 ± 0.3"
 }
 
+test "each rounding mode differs from the others, under every rule that rounds" {
+  (rounding, expected) = each(
+    (Round.up, "1.3 1.3 1.4 1.3 -1.3 -1.3 -1.4 -1.3"),
+    (Round.down, "1.2 1.2 1.3 1.2 -1.2 -1.2 -1.3 -1.2"),
+    (Round.ceiling, "1.3 1.3 1.4 1.3 -1.2 -1.2 -1.3 -1.2"),
+    (Round.floor, "1.2 1.2 1.3 1.2 -1.3 -1.3 -1.4 -1.3"),
+    (Round.half_up, "1.2 1.3 1.4 1.3 -1.2 -1.3 -1.4 -1.3"),
+    (Round.half_down, "1.2 1.2 1.3 1.3 -1.2 -1.2 -1.3 -1.3"),
+    (Round.half_even, "1.2 1.2 1.4 1.3 -1.2 -1.2 -1.4 -1.3"),
+  )
+
+  precision = each(Precision.decimals(1), :value_digits(2), :margin_digits(1), :particle_data_group)
+  notation = each(Notation.all)
+  values = ["1.24", "1.25", "1.35", "1.26", "-1.24", "-1.25", "-1.35", "-1.26"].map(value => {
+    result = rewrite(parse("{value} ± 0.51"), notation, precision, rounding)
+    "{result.reading.value() else panic("it's a measurement")}"
+  })
+
+  expect values.join(" ") == expected
+}
+
+test "ties go to the even digit, unless a mode is chosen" {
+  expect rewrite(parse("1.25(50)"), :parentheses, :decimals(1)).text == "1.2(6)"
+  expect rewrite(parse("1.35(50)"), :parentheses, :decimals(1)).text == "1.4(6)"
+}
+
 test "asking for more digits than there are changes nothing" {
   precision = each(Precision.decimals(5), :value_digits(9), :margin_digits(2))
   expect rewritten("1.2 ± 0.05", :plus_minus, precision) == "1.2 ± 0.05"
