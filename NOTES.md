@@ -11,13 +11,13 @@
 1. What I wrote is what I get: the value and each margin are exact, and `1.20` isn't `1.2`.
 2. A limit never turns into a measured value, or into a limit on the other side.
 3. After a rewrite, the new bounds contain the old ones.
-4. If a rewrite changed my value, its digits or its bounds, the result says that it was rounded.
+4. If a rewrite changed my value or its bounds, or dropped a digit from my value or a margin, even a zero, the result says that it was rounded.
 5. A rewrite never gives my value a digit that I didn't write, and never drops, relabels or narrows a margin.
 6. The text of a rewrite reads back as exactly the reading that came with it.
 7. Text that's malformed or could mean two things is refused, and never guessed at.
 
 ## Other rules
-- Zero has no sign and no significant digits, so `-0.00` is read as `0.00`. Its place still shows its precision.
+- Zero has no sign and no significant digits, so `-0.00` is read as `0.00`. Its place still shows its precision, so shortening `± 0.00` to `± 0.0` is rounding. Converting it to or from a percentage isn't.
 - A percentage is of the value's magnitude, so its upper side is still upward when the value is negative.
 - A label starts with a letter, and holds no parentheses or control characters. One that looks like an exponent, such as `x10^3`, `e-3` or `e⁻³`, is refused, whatever spaces it has.
 - Parenthesized digits can't follow a ± or lopsided margin, since the 5 in `12.3 ± 0.4 (5)` is often a count. `(1.23)` is refused, since in accounts it's negative.

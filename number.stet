@@ -42,8 +42,15 @@ pub fn Number.is_negative(self) -> Bool {
   @coefficient.sign() < 0
 }
 
+// How many digits the coefficient has.
+pub spec fn Number.digit_count(self) -> Int {
+  if @coefficient.value() == 0 { 0 } else { decimal(@coefficient.value().abs()).size }
+}
+
 // Counts the digits from the first that isn't 0 to the last that was written. Zero has none.
 pub fn Number.significant_digits(self) -> Size {
+  claim result == @digit_count() and (result == 0) == (@exact() == 0)
+
   if @is_zero() { 0 } else { @coefficient.magnitude.decimal().size }
 }
 

@@ -167,6 +167,26 @@ pub spec fn Measurement.covers(self, original: Measurement) -> Bool {
     and (original.margins.is_empty() or @keeps_margins_of(original))
 }
 
+// Whether this has the original's value and bounds, and every digit of its margins.
+pub spec fn Measurement.says_the_same_as(self, original: Measurement) -> Bool {
+  @value == original.value
+    and @lowest() == original.lowest()
+    and @highest() == original.highest()
+    and original.margins.size <= @margins.size
+    and every at, before in original.margins { @margins[at].keeps_digits_of(before) }
+}
+
+// Whether neither side ends sooner than it did. A margin that became a percentage, or stopped being
+// one, has to have as many significant digits instead, on each side that isn't zero.
+pub spec fn Margin.keeps_digits_of(self, original: Margin) -> Bool {
+  if @is_percent == original.is_percent {
+    return @lower.place <= original.lower.place and @upper.place <= original.upper.place
+  }
+
+  (@lower.exact() == 0 or @lower.digit_count() >= original.lower.digit_count())
+    and (@upper.exact() == 0 or @upper.digit_count() >= original.upper.digit_count())
+}
+
 pub spec fn Limit.covers(self, original: Limit) -> Bool {
   moved = @threshold.exact() - original.threshold.exact()
   @relation == original.relation and if @relation.is_upper { moved >= 0 } else { moved <= 0 }

@@ -34,17 +34,11 @@ data Center { value: Number, last_place: Int? }
 spec fn is_faithful(original: Reading, rewritten: Rewritten) -> Bool {
   match (original, rewritten.reading) {
     (:measured(before), :measured(after)) =>
-      after.covers(before) and (rewritten.is_rounded or says_the_same(before, after))
+      after.covers(before) and rewritten.is_rounded != after.says_the_same_as(before)
     (:limit(before), :limit(after)) =>
-      after.covers(before) and (rewritten.is_rounded or after == before)
+      after.covers(before) and rewritten.is_rounded != (after == before)
     _ => false
   }
-}
-
-spec fn says_the_same(before: Measurement, after: Measurement) -> Bool {
-  after.value == before.value
-    and after.lowest() == before.lowest()
-    and after.highest() == before.highest()
 }
 
 // Whether the value or the threshold was rounded as this format says.
@@ -287,7 +281,8 @@ fn to_percent(offset: Number, value: Number, digits: Size, fewest_inexact: Size)
 }
 
 fn has_lost_precision(before: Measurement, after: Measurement) -> Bool {
-  claim result or says_the_same(before, after)
+  require before.margins.size <= after.margins.size
+  claim result != after.says_the_same_as(before)
 
   old_span = before.span()
   new_span = after.span()
@@ -297,15 +292,27 @@ fn has_lost_precision(before: Measurement, after: Measurement) -> Bool {
 
   // ± 0.5 has the same bounds as ± 0.50, but says less.
   for at, margin in before.margins {
-    fitted = after.margins[at]
-    if is_shorter(fitted.lower, margin.lower) or is_shorter(fitted.upper, margin.upper) {
-      return true
-    }
+    invariant every done in 0..at { after.margins[done].keeps_digits_of(before.margins[done]) }
+
+    if has_lost_digits(margin, after.margins[at]) { return true }
   }
 
   false
 }
 
-fn is_shorter(side: Number, original: Number) -> Bool {
-  0 < side.significant_digits() < original.significant_digits()
+fn has_lost_digits(before: Margin, after: Margin) -> Bool {
+  claim result != after.keeps_digits_of(before)
+
+  is_converted = after.is_percent != before.is_percent
+  is_shorter(after.lower, before.lower, is_converted)
+    or is_shorter(after.upper, before.upper, is_converted)
+}
+
+// A percentage's places can't be compared with a plain margin's, but its digits can.
+fn is_shorter(side: Number, original: Number, is_converted: Bool) -> Bool {
+  if is_converted {
+    0 < side.significant_digits() < original.significant_digits()
+  } else {
+    side.place > original.place
+  }
 }

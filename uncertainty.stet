@@ -106,5 +106,13 @@ pub fn rewrite(
     }
   }
 
+  // It says that it was rounded exactly when something moved or a digit was dropped, even a zero.
+  claim if succeeds {
+    match (original, result.reading) {
+      (:measured(before), :measured(after)) => result.is_rounded != after.says_the_same_as(before)
+      _ => result.is_rounded == (result.reading != original)
+    }
+  }
+
   rewriting.rewrite(original, rewriting.Format { notation, precision, rounding, exponent })
 }

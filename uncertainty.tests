@@ -111,6 +111,25 @@ test "dropping a zero counts as rounding" {
   expect rewritten("<0.050", :plus_minus, :decimals(2)) == "≈ <0.05"
 }
 
+test "a zero that's dropped from just one side of one margin counts as rounding" {
+  text = each("5 +0.2/-0.10", "5 +0.20/-0.1")
+  expect rewritten(text, :plus_minus, :decimals(1)) == "≈ 5 +0.2/-0.1"
+  expect rewritten("5 ± 0.3 +0.2/-0.10", :plus_minus, :decimals(1)) == "≈ 5 ± 0.3 +0.2/-0.1"
+  expect rewritten("5 +0.2/-0.20", :symmetric) == "≈ 5 ± 0.2"
+  expect rewritten(each("10 +2/-1.0%", "10 +2.0/-1%"), :percent, :margin_digits(1))
+    == "≈ 10 +2%/-1%"
+  expect rewritten(each("10 +2/-1.0%", "10 +2.0/-1%"), :plus_minus, :decimals(1))
+    == "≈ 10 +0.2/-0.1"
+}
+
+test "a side that's zero has a precision to lose too" {
+  expect rewritten("5.0 ± 0.000", :plus_minus, :decimals(1)) == "≈ 5.0 ± 0.0"
+  expect rewritten("5.0 +0.1/-0.00", :plus_minus, :decimals(1)) == "≈ 5.0 +0.1/-0.0"
+  expect rewritten("5.0 +0.00/-0.1", :plus_minus, :decimals(1)) == "≈ 5.0 +0.0/-0.1"
+  expect rewritten("5.0 +0.1/-0.00", :plus_minus, :decimals(2)) == "5.0 +0.1/-0.00"
+  expect rewritten("5.0 ± 0.00%", :plus_minus) == "5.0 ± 0.0"
+}
+
 test "a bare number that's rounded gets a margin that reaches its old value" {
   expect rewritten("1.234", :plus_minus, :decimals(2)) == "≈ 1.23 ± 0.01"
   expect rewritten("1.234", :lopsided, :decimals(2)) == "≈ 1.23 +0.01/-0.00"
