@@ -28,5 +28,6 @@
 - With several margins, the widest one makes up for the value having moved.
 - A symmetric margin stays symmetric when it's rounded, except in `:lopsided` notation.
 - A percentage is exact if a decimal can be. Otherwise it's rounded outward to as many digits as the margin had, and at least two. Only `:margin_digits` and `:particle_data_group` shorten it.
+- A percentage is written without an exponent, so `1e1%` is printed and rewritten as `10%`. That isn't rounding.
 - On a limit, the precision rules count the digits of its threshold. On a bare number, those that count a margin's digits do nothing.
 - A rewrite isn't held to `max_digits`, so reading back a number that was close to it may need a larger one.

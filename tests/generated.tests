@@ -1,31 +1,34 @@
-// Tries the package as its users see it, on generated texts. What each text means is worked out
-// here in plain integers, with none of the package's arithmetic.
+// Tries the package as its users see it, on generated texts. Each is spelled out here beside a
+// model of what it means.
 
-import uncertainty { Exponent, Notation, Number, Precision, Reading, parse, parse_number, rewrite }
+import uncertainty { Exponent, Label, Notation, parse, rewrite }
+import ./model { Count, Doubt, Figure, Model, Rule, has_bounds }
 
 type Decimals = Int where 0 <= it <= 4
-type Count = u16 where 1 <= it <= 5
+type Power = Int where -3 <= it <= 3
 
 // An unsigned number as it's written.
 data Numeral { digits: u16, decimals: Decimals }
 
 data Side { is_negative: Bool, numeral: Numeral }
 
-type Form = last_digits(u8) | symmetric(Numeral, Bool) | lopsided(Side, Side, Bool)
+// A margin. A power is only written if the sample's numbers have their own exponents.
+type Form =
+  | in_parentheses(Numeral)
+  | lopsided_in_parentheses(Side, Side)
+  | symmetric(Numeral, Power?, Percent)
+  | lopsided(Side, Power?, Side, Power?, Percent)
 
-data Sample { value: Side, margins: List<(Form, Bool)>, exponent: i8 } where margins.size <= 4
+type Percent = no | at_the_end | on_each_side
 
-type Rule = keep | decimals(i8) | value_digits(Count) | margin_digits(Count) | particle_data_group
+// One exponent after the whole text, which is grouped only if it must be or always, or one on each
+// number. The value's is given here.
+type Exponents = trailing(i8) | grouped(i8) | own(Power?)
 
-fn Rule.precision(self) -> Precision {
-  match self {
-    :keep => :as_written
-    :decimals(count) => :decimals(count)
-    :value_digits(count) => :value_digits(count)
-    :margin_digits(count) => :margin_digits(count)
-    :particle_data_group => :particle_data_group
-  }
-}
+type Spelling = letter | capital | caret | superscript
+
+data Sample { value: Side, margins: List<(Form, Bool)>, exponents: Exponents, spelling: Spelling }
+  where margins.size <= 4
 
 fn Numeral.spelled(self) -> Text {
   one = Int(10).pow(@decimals)
@@ -35,74 +38,116 @@ fn Numeral.spelled(self) -> Text {
 
 fn Side.spelled(self) -> Text { "{if @is_negative { "-" } else { "+" }}{@numeral.spelled()}" }
 
-// Last digits come first, as the notation requires.
-fn Sample.spelled(self) -> Text {
-  var text = @value.spelled()
-  for at, (form, has_label) in @margins.sorted_by(((form, _)) => form is not :last_digits(_)) {
-    text.add(match form {
-      :last_digits(digits) => "({digits})"
-      :symmetric(size, is_percent) => " ± {size.spelled()}{percent_sign(is_percent)}"
-      :lopsided(one, other, is_percent) =>
-        " {one.spelled()}/{other.spelled()}{percent_sign(is_percent)}"
-    })
+fn Side.figure(self, power: Int = 0) -> Figure {
+  digits = Int(@numeral.digits)
+  Figure {
+    coefficient: if @is_negative { -digits } else { digits },
+    place: power - @numeral.decimals,
+  }
+}
 
-    if has_label { text.add(" (source {at})") }
+fn Numeral.sides(self) -> (Side, Side) {
+  (Side { is_negative: false, numeral: self }, Side { is_negative: true, numeral: self })
+}
+
+fn Spelling.of(self, power: Int) -> Text {
+  match self {
+    :letter => "e{power}"
+    :capital => "E{if power < 0 { "-" } else { "+" }}{power.abs().zero_pad(2)}"
+    :caret => " x 10^{power}"
+    :superscript => {
+      var raised = "{power}"
+      for digit, char in "⁰¹²³⁴⁵⁶⁷⁸⁹".char_list() { raised = raised.replace("{digit}", "{char}") }
+      "×10{raised.replace("-", "⁻")}"
+    }
+  }
+}
+
+// Margins in parentheses come first, as the notation requires.
+fn Sample.forms(self) -> List<(Form, Label?)> {
+  var forms = List<(Form, Label?)>()
+  for at, (form, has_label) in @margins.sorted_by(
+    ((form, _)) => form is :symmetric(..) | :lopsided(..)
+  ) {
+    forms.push((form, if has_label { Label.of("source {at}") } else { none }))
   }
 
-  if @margins.is_empty() { "{text}e{@exponent}" } else { "({text})e{@exponent}" }
+  forms
+}
+
+fn Sample.value_power(self) -> Power? {
+  if @exponents is :own(power) { power } else { none }
+}
+
+fn Sample.suffix(self, power: Power?) -> Text {
+  if @exponents is :own(_) and power is some(own) { @spelling.of(own) } else { "" }
+}
+
+fn Sample.spelled(self) -> Text {
+  var text = "{@value.spelled()}{@suffix(@value_power())}"
+  for (form, label) in @forms() {
+    text.add(@spelled_margin(form))
+    if label is some(name) { text.add(" ({name})") }
+  }
+
+  grouped = if @margins.is_empty() { text } else { "({text})" }
+  match @exponents {
+    :trailing(power) if text.ends_with(")") or text.ends_with("%") => text + @spelling.of(power)
+    :trailing(power) | :grouped(power) => grouped + @spelling.of(power)
+    :own(power) => if power is none { grouped } else { text }
+  }
+}
+
+fn Sample.spelled_margin(self, form: Form) -> Text {
+  match form {
+    :in_parentheses(size) => "({size.spelled()})"
+    :lopsided_in_parentheses(one, other) => "({one.spelled()}/{other.spelled()})"
+    :symmetric(size, power, percent) =>
+      " ± {size.spelled()}{@suffix(power)}{percent_sign(percent != :no)}"
+    :lopsided(one, one_power, other, other_power, percent) =>
+      " {one.spelled()}{@suffix(one_power)}{percent_sign(percent == :on_each_side)}"
+        + "/{other.spelled()}{@suffix(other_power)}{percent_sign(percent != :no)}"
+  }
 }
 
 fn percent_sign(is_percent: Bool) -> Str {
   if is_percent { "%" } else { "" }
 }
 
-// The model counts in units of 1e-10, which is fine enough for any percentage of any value.
-fn Numeral.units(self) -> Int { Int(@digits) * Int(10).pow(10 - @decimals) }
-
-fn Side.units(self) -> Int {
-  if @is_negative { -@numeral.units() } else { @numeral.units() }
+fn Sample.in_the_open(self, side: Side, power: Power?) -> Figure {
+  side.figure(if @exponents is :own(_) { power else 0 } else { 0 })
 }
 
-fn Sample.offset(self, units: Int, is_percent: Bool) -> Int {
-  if is_percent {
-    Int(i128(units) * @value.numeral.units() / 1_000_000_000_000)
-  } else {
-    units
-  }
+// Digits without a point count the value's last digits. Either way, they share its exponent.
+fn Sample.in_parentheses(self, side: Side) -> Figure {
+  power = Int(@value_power() else 0)
+  side.figure(if side.numeral.decimals == 0 { power - @value.numeral.decimals } else { power })
 }
 
-fn Sample.bounds(self) -> (Number, Number) {
-  var lowest = @value.units(), highest = @value.units()
-  for (form, _) in @margins {
-    (one, other, is_percent) = match form {
-      :last_digits(digits) => {
-        size = Numeral { digits, decimals: @value.numeral.decimals }.units()
-        (size, -size, false)
-      }
-      :symmetric(size, is_percent) => (size.units(), -size.units(), is_percent)
-      :lopsided(one, other, is_percent) => (one.units(), other.units(), is_percent)
+fn Sample.model(self) -> Model {
+  doubts = @forms().map(((form, label)) => {
+    (one, other, percent): (Figure, Figure, Percent) = match form {
+      :in_parentheses(size) =>
+        (@in_parentheses(size.sides().0), @in_parentheses(size.sides().1), :no)
+      :lopsided_in_parentheses(one, other) => (@in_parentheses(one), @in_parentheses(other), :no)
+      :symmetric(size, power, percent) =>
+        (@in_the_open(size.sides().0, power), @in_the_open(size.sides().1, power), percent)
+      :lopsided(one, one_power, other, other_power, percent) =>
+        (@in_the_open(one, one_power), @in_the_open(other, other_power), percent)
     }
 
-    lowest += @offset(min(one, other), is_percent)
-    highest += @offset(max(one, other), is_percent)
-  }
+    Doubt { one, other, is_percent: percent != :no, label }
+  })
 
-  scale = Int(@exponent) - 10
-  (parse_number("{lowest}e{scale}"), parse_number("{highest}e{scale}"))
-}
-
-fn has_bounds(reading: Reading, bounds: (Number, Number)) -> Bool {
-  reading.bounds().lower?.value.compare(bounds.0) == 0
-    and reading.bounds().upper?.value.compare(bounds.1) == 0
+  exponent = if @exponents is :trailing(power) | :grouped(power) { Int(power) } else { 0 }
+  Model { value: @value.figure(@value_power() else 0), doubts, exponent }
 }
 
 test "a text has the digits and bounds that the model gives it" (sample: Sample) {
   reading = parse(sample.spelled())
-  value = reading.value() else panic("it's a measurement")
-  expect value.coefficient.magnitude.to_u64() == u64(sample.value.numeral.digits)
-  expect value.place == Int(sample.exponent) - sample.value.numeral.decimals
-  expect has_bounds(reading, sample.bounds())
-  expect parse("{reading}") == reading
+  expect reading == sample.model().reading()
+  expect has_bounds(reading, sample.model().bounds())
+  expect parse("{reading}") == sample.model().printed()
 }
 
 test "a rewrite's text reads back, and contains the model's bounds" (
@@ -121,11 +166,11 @@ test "a rewrite's text reads back, and contains the model's bounds" (
     }
 
     again = parse(result.text)
-    (lowest, highest) = sample.bounds()
+    (lowest, highest) = sample.model().bounds()
     expect again == result.reading
     expect again.bounds().has(lowest) and again.bounds().has(highest)
     expect result.is_rounded
-      or (has_bounds(again, sample.bounds()) and again.value() == original.value())
+      or (has_bounds(again, sample.model().bounds()) and again.value() == original.value())
   }
 }
 
@@ -148,10 +193,12 @@ test "a rounded margin has the digits that were asked for, and is no wider than 
   expect margin.significant_digits() <= count
   if margin.is_zero() { return }
 
-  narrower = margin.subtract(parse_number("1e{margin.place}"))
+  narrower = margin.subtract(Figure { coefficient: 1, place: margin.place }.number())
   bounds = parse("({measurement.value} ± {narrower})").bounds()
-  expect not bounds.has(parse_number("{value.units() - size.units()}e-10"))
-    or not bounds.has(parse_number("{value.units() + size.units()}e-10"))
+  (one, other) = size.sides()
+  doubt = Doubt { one: one.figure(), other: other.figure(), is_percent: false, label: none }
+  (lowest, highest) = Model { value: value.figure(), doubts: [doubt], exponent: 0 }.bounds()
+  expect not bounds.has(lowest) or not bounds.has(highest)
 }
 
 test "a value has no more digits than were asked for" (
