@@ -1,0 +1,149 @@
+// Rewrites readings that were built by hand, so that the writer gets some that no generated text
+// would give it.
+
+import uncertainty { Exponent, Label, Limit, Notation, Reading, Relation, parse, rewrite }
+import ./model { Doubt, Figure, Model, Rule, has_bounds }
+
+type Place = Int where -7 <= it <= 3
+
+data Drawn { coefficient: i16, place: Place }
+
+data DrawnMargin { one: Drawn, other: Drawn?, is_percent: Bool, label: Text }
+
+data Built { value: Drawn, margins: List<DrawnMargin>, exponent: i8 } where margins.size <= 3
+
+fn Drawn.figure(self) -> Figure { Figure { coefficient: @coefficient, place: @place } }
+
+fn Built.model(self) -> Model {
+  doubts = @margins.map(margin => {
+    one = margin.one.figure()
+    other = margin.other?.figure() else Figure { ..one, coefficient: -one.coefficient }
+    Doubt { one, other, is_percent: margin.is_percent, label: Label.of(margin.label) }
+  })
+
+  Model { value: @value.figure(), doubts, exponent: @exponent }
+}
+
+// Checks what a user would see, which is the text and `is_rounded`.
+fn check_rewrite(model: Model, notation: Notation, rule: Rule, rounding: Round, style: Exponent) {
+  original = model.reading()
+  result = rewrite(original, notation, rule.precision(), rounding, style) catch _ {
+    expect notation == :percent
+    expect rewrite(original, :plus_minus, rule.precision(), rounding).reading.value()?.is_zero()
+      == true
+    return
+  }
+
+  again = parse(result.text)
+  (lowest, highest) = model.bounds()
+  expect again == result.reading
+  expect again.bounds().has(lowest) and again.bounds().has(highest)
+  expect result.is_rounded
+    or (has_bounds(again, (lowest, highest)) and again.value() == original.value())
+
+  if rule == :keep and notation is :parentheses | :plus_minus | :lopsided {
+    expect not result.is_rounded
+  }
+
+  :measured(measurement) = again else panic("it's a measurement")
+  if measurement.margins.all(margin => margin.label is none) {
+    expect is_in_notation(result.text, notation, measurement.margins.size)
+  }
+}
+
+fn is_in_notation(text: Str, notation: Notation, margins: Size) -> Bool {
+  symmetric = text.count("±")
+  lopsided = text.count("/")
+  percent_signs = text.count("%")
+  match notation {
+    :parentheses => text.count("(") == margins and symmetric == 0 and percent_signs == 0
+    :plus_minus => symmetric + lopsided == margins and percent_signs == 0
+    :symmetric => symmetric == margins and lopsided == 0 and percent_signs == 0
+    :lopsided => lopsided == margins and symmetric == 0 and percent_signs == 0
+    :percent => symmetric + lopsided == margins and percent_signs == symmetric + 2 * lopsided
+  }
+}
+
+test "a built measurement prints as itself, and has the model's bounds" (built: Built) {
+  model = built.model()
+  expect parse("{model.reading()}") == model.printed()
+  expect has_bounds(model.reading(), model.bounds())
+}
+
+test "a built measurement's text reads back" (
+  built: Built,
+  rule: Rule,
+  rounding: Round,
+  style: Exponent,
+) {
+  for notation in Notation.all {
+    check_rewrite(built.model(), notation, rule, rounding, style)
+  }
+}
+
+// How a number is written depends on whether it's zero, and on whether it ends before, with or
+// after the others. Generated places seldom coincide, so this tries each arrangement.
+test "a value and two sides read back, wherever each of them ends" {
+  figures =
+    [-2, 0, 1].flat_map(place => [0, -5, 96].map(coefficient => Figure { coefficient, place }))
+  notation = each(Notation.all)
+  style = each(Exponent.all)
+  rule = each(Rule.keep, :margin_digits(1))
+  for value in figures {
+    for at, one in figures {
+      for other in figures[at..] {
+        doubt = Doubt { one, other, is_percent: false, label: none }
+        check_rewrite(
+          Model { value, doubts: [doubt], exponent: 0 },
+          notation,
+          rule,
+          :half_even,
+          style,
+        )
+      }
+    }
+  }
+}
+
+fn check_label(label: Label) {
+  one = Figure { coefficient: 4, place: -2 }
+  doubt = Doubt { one, other: Figure { ..one, coefficient: -4 }, is_percent: false, label }
+  for exponent in [0, 9] {
+    model = Model {
+      value: Figure { coefficient: 123, place: -2 },
+      doubts: [doubt, doubt],
+      exponent,
+    }
+
+    for notation in Notation.all {
+      check_rewrite(model, notation, :keep, :half_even, :automatic)
+    }
+  }
+}
+
+test "a label that looks like part of a measurement reads back" {
+  check_label(each("e", "E+", "x", "a ± 1", "k=2, 95%", "p<0.05", "a +1/-2", "λ\u{a0}²", "e3 e3"))
+}
+
+test "any label reads back" (start: Char, rest: Text) {
+  for text in ["{start}{rest}", "a{start}", "e{rest}"] {
+    if Label.of(text) is some(label) { check_label(label) }
+  }
+}
+
+test "a built limit's text reads back, with its own sign" (
+  threshold: Drawn,
+  exponent: i8,
+  rule: Rule,
+  notation: Notation,
+  style: Exponent,
+) {
+  signs = [(Relation.below, "<"), (:at_most, "≤"), (:above, ">"), (:at_least, "≥")]
+  for (relation, sign) in signs {
+    original = Reading.limit(Limit { relation, threshold: threshold.figure().number(exponent) })
+    result = rewrite(original, notation, rule.precision(), exponent: style)
+    expect result.text.starts_with(sign)
+    expect parse(result.text) == result.reading
+    expect parse("{original}") == original
+  }
+}
