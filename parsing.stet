@@ -111,7 +111,14 @@ fn Parser.measurement(edit self) -> Measurement {
   is_grouped = @eat("(")
   value = @value()
   var margins = List<Margin>()
-  while @margin(value) is some(margin) { margins.push(Margin { ..margin, label: @label() }) }
+  var unread = @scanner.remaining()
+  while @margin(value) is some(margin) {
+    margins.push(Margin { ..margin, label: @label() })
+
+    // Every margin has a digit, but this shows an importer's compiler that the loop ends.
+    if @scanner.remaining() >= unread { fail @error(:unexpected_text) }
+    unread = @scanner.remaining()
+  }
 
   if is_grouped {
     // In accounts, (1.23) is a negative number.

@@ -3,6 +3,8 @@
 
 pub module
 
+must terminate
+
 import ./number
 import ./parsing
 import ./precision as rules
