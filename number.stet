@@ -2,9 +2,25 @@
 
 import big { Integer }
 
+// How far from the point a last digit may be. Any two places are then at most a Size apart.
+const max_place = 1 << 55
+
+internal type Place = Int where -max_place <= it <= max_place
+
+// A place that a leading digit, an exponent or a rounding rule may name.
+internal type Position = Int where -(1 << 60) <= it <= 1 << 60
+
+// This is the package's only panic. A number is parsed or built within 2^32 places of the point,
+// and moving one as far as the limit would take petabytes of digits.
+internal fn to_place(place: Int) -> Place {
+  claim result == place
+
+  Place.of(place) else panic("a number's last digit is too far from its point")
+}
+
 // The number `coefficient` × 10^`place`, so 1.20 is 120 at place -2, and 1.2e3 is 12 at place 2.
 // `==` tells 1.20 from 1.2. To compare only their sizes, use `compare`.
-pub type Number { pub readonly coefficient: Integer, pub readonly place: Int }
+pub type Number { pub readonly coefficient: Integer, pub readonly place: Place }
 
 pub Number is Equal
 
@@ -29,6 +45,11 @@ proof fn units_differ_by_a_power(coarse: Int, fine: Int) {
 pub fn Number.new(take coefficient: Integer, place: i32) -> Number { Number { coefficient, place } }
 
 pub fn Number.zero() -> Number { Number { coefficient: Integer.from_int(0), place: 0 } }
+
+// Returns a zero that ends where this number does.
+internal fn Number.zeroed(self) -> Number {
+  Number { coefficient: Integer.from_int(0), place: @place }
+}
 
 pub fn Number.is_zero(self) -> Bool {
   claim result == (@exact() == 0)
@@ -58,14 +79,16 @@ pub fn Number.significant_digits(self) -> Size {
 internal fn Number.leading_place(self) -> Int { @place + max(@significant_digits() - 1, 0) }
 
 // Returns the place of a significant digit, where the first is 1.
-internal fn Number.place_of_digit(self, position: Int) -> Int { @leading_place() - position + 1 }
+internal fn Number.place_of_digit(self, position: Size) -> Position {
+  @leading_place() - position + 1
+}
 
 // Counts the digits that it takes to write the number without an exponent.
 internal fn Number.plain_digits(self) -> Int { max(@leading_place(), 0) - min(@place, 0) + 1 }
 
-// Returns the same digits times 10^exponent.
-internal fn Number.shifted(self, exponent: Int) -> Number {
-  Number { coefficient: @coefficient, place: @place + exponent }
+// Returns the same digits times 10^exponent, or none if they'd be too far from the point.
+internal fn Number.shifted(self, exponent: Int) -> Number? {
+  Number { coefficient: @coefficient, place: try Place.of(try @place.checked_add(exponent)) }
 }
 
 pub fn Number.negated(self) -> Number {
@@ -81,7 +104,7 @@ pub fn Number.abs(self) -> Number {
 }
 
 // Adds zeros to the end, if the number doesn't already reach `place`.
-internal fn Number.padded(self, place: Int) -> Number {
+internal fn Number.padded(self, place: Place) -> Number {
   claim result.exact() == @exact() and result.place == min(@place, place)
 
   if @place <= place { return self }
@@ -140,6 +163,16 @@ pub proof fn shares_keep_order(smaller: Number, larger: Number, whole: Number) {
   share_is_a_product(larger, whole)
 }
 
+// And unless the whole is zero, it gives a larger one.
+pub proof fn shares_keep_strict_order(smaller: Number, larger: Number, whole: Number) {
+  claim if smaller.exact() < larger.exact() and whole.exact() != 0 {
+    exact_share(smaller, whole) < exact_share(larger, whole)
+  }
+
+  share_is_a_product(smaller, whole)
+  share_is_a_product(larger, whole)
+}
+
 // This ties `exact_share` to its plain meaning, since unit(2) is the number 100.
 pub proof fn share_is_a_product(percent: Number, whole: Number) {
   claim exact_share(percent, whole) * unit(2) == percent.exact() * whole.exact().abs()
@@ -161,7 +194,7 @@ internal fn Number.percent_of(self, whole: Number) -> Number {
   claim result.exact() == exact_share(self, whole)
 
   coefficient = @coefficient.mul(whole.coefficient.abs())
-  product = Number { coefficient, place: @place + whole.place - 2 }
+  product = Number { coefficient, place: to_place(@place + whole.place - 2) }
   if product.is_zero() { return Number { coefficient, place: whole.place } }
   product.trimmed(min(whole.place, product.place_of_digit(@significant_digits())))
 }
@@ -169,14 +202,16 @@ internal fn Number.percent_of(self, whole: Number) -> Number {
 // Returns the percentage of `whole` that this number is, to at least `digits` digits. It's exact
 // if any decimal is, and otherwise rounded up.
 internal fn Number.as_percent_of(self, whole: Number, digits: Size) -> Number {
-  require not whole.is_zero()
+  proved require whole.exact() != 0
   claim exact_share(result, whole) >= @exact()
 
   // A quotient that ends needs no more extra digits than its divisor has factors of 2 or 5.
   divisor = whole.coefficient.abs()
-  dividend = @padded(@place - divisor.magnitude.bit_length() - digits)
+  dividend = @padded(to_place(@place - divisor.magnitude.bit_length() - digits))
   coefficient = dividend.coefficient.div_rounded(divisor, :ceiling) else never
-  Number { coefficient, place: dividend.place - whole.place + 2 }
+  prove coefficient.value() * divisor.value() >= dividend.coefficient.value()
+  prove coefficient.value() * divisor.value() * unit(dividend.place) >= dividend.exact()
+  Number { coefficient, place: to_place(dividend.place - whole.place + 2) }
 }
 
 // Whether this is what `rounding` makes of `original`, at this number's last place.
@@ -216,7 +251,8 @@ internal fn Number.rounded(self, place: Int, rounding: Round) -> Number {
 
   if place <= @place { return self }
   proof units_differ_by_a_power(place, @place)
-  coefficient = @coefficient.div_rounded(power_of_ten(place - @place), rounding) else never
+  last = to_place(place)
+  coefficient = @coefficient.div_rounded(power_of_ten(last - @place), rounding) else never
   spec step = big.power(10, place - @place)
   proof rounding_ignores_scale(
     coefficient.value(),
@@ -225,23 +261,25 @@ internal fn Number.rounded(self, place: Int, rounding: Round) -> Number {
     unit(@place),
     rounding,
   )
-  Number { coefficient, place }
+  Number { coefficient, place: last }
 }
 
 // Drops zeros from the end, but none from `place` or above.
 internal fn Number.trimmed(self, place: Int) -> Number {
   claim result.exact() == @exact()
 
-  var number = self, step = place - @place
+  if place <= @place { return self }
+  last = to_place(place)
+  var number = self, step = last - @place
   while step > 0 {
-    invariant number.exact() == @exact() and number.place + step <= place
-    decreases place - number.place + step
+    invariant number.exact() == @exact() and number.place + step <= last
+    decreases last - number.place + step
 
     division = number.coefficient.div_rem_floor(power_of_ten(step)) else never
     if division.remainder.is_zero() {
       proof units_differ_by_a_power(number.place + step, number.place)
       number = Number { coefficient: division.quotient, place: number.place + step }
-      step = min(step, place - number.place)
+      step = min(step, last - number.place)
     } else {
       step /= 2
     }
@@ -258,8 +296,8 @@ fn power_of_ten(exponent: Size) -> Integer {
 
 // Writes the digits that go in front of "e{exponent}". If the number's place is above `exponent`,
 // they end in zeros that the number doesn't have.
-internal fn Number.mantissa(self, exponent: Int) -> Text {
-  full = @padded(exponent)
+internal fn Number.mantissa(self, exponent: Position) -> Text {
+  full = if exponent < @place { @padded(to_place(exponent)) } else { self }
   decimals = exponent - full.place
   digits = full.coefficient.magnitude.decimal().pad_start(decimals + 1, '0')
   point = digits.size - decimals
@@ -269,7 +307,7 @@ internal fn Number.mantissa(self, exponent: Int) -> Text {
 
 // Returns the exponent that a person would write, or 0 for none. Plain digits won't do if they'd
 // end in zeros that aren't significant, and are hard to read below 0.0001.
-internal fn Number.usual_exponent(self) -> Int {
+internal fn Number.usual_exponent(self) -> Position {
   leading = @leading_place()
   if @place > 0 or leading < -4 { leading } else { 0 }
 }

@@ -265,7 +265,7 @@ fn Parser.unsigned_with_exponent(edit self) -> Written {
   start = @next_offset()
   @latest_exponent = none
   exponent = @exponent() else return Written { number, exponent: 0 }
-  @own_exponents += 1
+  @own_exponents.increment_capped()
   @latest_exponent = start
   Written { number: @scaled(number, exponent, start), exponent }
 }
@@ -301,9 +301,9 @@ fn Parser.exponent_from(self, written: Str, is_negative: Bool, start: Size) -> I
   }
 
   // No max_digits allows a larger one, and the sum of a place and this can't overflow.
-  size = written.to_int() else fail @too_many_digits(start)
+  size = written.to_u64() else fail @too_many_digits(start)
   if size > 1 << 40 { fail @too_many_digits(start) }
-  if is_negative { -size } else { size }
+  if is_negative { -Int(size) } else { Int(size) }
 }
 
 // Reads digits that may have a decimal point, as in 12, 1.20, .5 or 12.
@@ -320,7 +320,7 @@ fn Parser.unsigned(edit self) -> Number {
 
 // Returns `number` times 10^exponent, unless that needs too many digits.
 fn Parser.scaled(self, number: Number, exponent: Int, start: Size) -> Number {
-  scaled = number.shifted(exponent)
+  scaled = number.shifted(exponent) else fail @too_many_digits(start)
   if scaled.plain_digits() > @max_digits { fail @too_many_digits(start) }
   scaled
 }

@@ -1,7 +1,7 @@
 // What a reading says, whichever notation it was written in.
 
 import unicode
-import ./number { Number, exact_share }
+import ./number { Number, exact_share, shares_keep_order }
 import ./writing
 
 pub type Reading = measured(Measurement) | limit(Limit)
@@ -91,7 +91,9 @@ pub spec fn Margin.upper_offset(self, value: Number) -> Int {
 internal fn Margin.offsets(self, value: Number) -> Span {
   claim result.lower.exact() == @lower_offset(value)
   claim result.upper.exact() == @upper_offset(value)
+  claim result.lower.exact() <= result.upper.exact()
 
+  proof shares_keep_order(@lower, @upper, value)
   if not @is_percent { return Span { lower: @lower, upper: @upper } }
   Span { lower: @lower.percent_of(value), upper: @upper.percent_of(value) }
 }
@@ -204,6 +206,7 @@ pub fn Reading.value(self) -> Number? {
 
 // Returns the exact bounds. Several margins add up, and a limit is bounded on one side only.
 pub fn Reading.bounds(self) -> Bounds {
+  claim never panics except [number.to_place, "deep recursion"]
   claim every candidate: Number { result.allows(candidate) == @allows(candidate) }
 
   match self {
@@ -238,6 +241,7 @@ spec fn is_before(first: Int, second: Int, bound: Bound) -> Bool {
 
 // Returns true if `candidate` is within the bounds.
 pub fn Bounds.has(self, candidate: Number) -> Bool {
+  claim never panics except ["deep recursion"]
   claim result == @allows(candidate)
 
   if @lower is some(bound) and not bound.admits(candidate.compare(bound.value)) { return false }

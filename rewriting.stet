@@ -1,6 +1,6 @@
 // Fits a reading to a notation and a precision, without ever narrowing its bounds.
 
-import ./number { Number, exact_share, shares_keep_order }
+import ./number { Number, exact_share, shares_keep_order, shares_keep_strict_order }
 import ./precision { Precision }
 import ./reading { Limit, Margin, Measurement, Reading, Span }
 import ./writing { Exponent, Notation }
@@ -77,7 +77,7 @@ internal fn rewrite(original: Reading, format: Format) -> Rewritten {
 
 fn Format.fit_measurement(self, original: Measurement) -> Measurement {
   claim if fails { @notation == :percent }
-  claim if succeeds { result.covers(original) }
+  claim if succeeds { result.covers(original) and @notation.can_hold(result) }
   claim if succeeds { result.value.is_rounding_of(original.value, @rounding) }
   claim if succeeds { @precision.ends_as_asked(original.value, result.value) }
 
@@ -114,7 +114,7 @@ fn Format.counted_number(self, measurement: Measurement) -> Number? {
 // Rounds the value at `last_place`, and fits margins around it that cover the original's bounds.
 fn Format.fit_at(self, original: Measurement, last_place: Int?) -> Measurement {
   claim if fails { @notation == :percent }
-  claim if succeeds { result.covers(original) }
+  claim if succeeds { result.covers(original) and @notation.can_hold(result) }
   claim if succeeds { result.value.is_rounding_of(original.value, @rounding) }
   claim if succeeds {
     match last_place {
@@ -134,7 +134,7 @@ fn Format.fit_at(self, original: Measurement, last_place: Int?) -> Measurement {
   if value.compare(original.value) == 0 { return Measurement { value } }
 
   // A bare number that has moved needs a margin, to reach back to where it was.
-  zero = Margin.symmetric(Number.zero().shifted(original.value.place))
+  zero = Margin.symmetric(original.value.zeroed())
   @fit_around(Measurement { value: original.value, margins: [zero] }, center)
 }
 
@@ -144,7 +144,9 @@ fn Format.fit_around(self, original: Measurement, center: Center) -> Measurement
   require not original.margins.is_empty()
   claim if fails { @notation == :percent }
   claim if succeeds {
-    result.value == center.value and result.keeps_margins_of(original)
+    result.value == center.value
+      and result.keeps_margins_of(original)
+      and @notation.can_hold(result)
   }
 
   claim if succeeds {
@@ -170,7 +172,9 @@ fn Format.fit_around(self, original: Measurement, center: Center) -> Measurement
 
 // Returns a margin like `original` that covers the offsets `needed`.
 fn Format.fit_margin(self, original: Margin, needed: Span, center: Center) -> Margin {
+  proved require needed.lower.exact() <= needed.upper.exact()
   claim if fails { @notation == :percent }
+  claim if succeeds { @notation.can_hold_margin(result, center.value) }
   claim if succeeds {
     result.label == original.label
       and result.lower_offset(center.value) <= needed.lower.exact()
@@ -182,12 +186,10 @@ fn Format.fit_margin(self, original: Margin, needed: Span, center: Center) -> Ma
   // Both sides go outward, so the lower one is fitted as its mirror image.
   mirrored = @fit_side(span.lower.negated(), original.lower.negated(), original.is_percent, center)
   upper = @fit_side(span.upper, original.upper, original.is_percent, center)
-  Margin {
-    lower: mirrored.negated(),
-    upper,
-    is_percent: @notation == :percent,
-    label: original.label,
-  }
+  lower = mirrored.negated()
+  prove exact_share(lower, center.value) == -exact_share(mirrored, center.value)
+  prove lower.exact() <= upper.exact() by { shares_keep_strict_order(upper, lower, center.value) }
+  Margin { lower, upper, is_percent: @notation == :percent, label: original.label }
 }
 
 // Widens the narrower side of `needed`, if the margin has to become or stay symmetric.
@@ -219,7 +221,12 @@ fn Format.fit_side(
     exact_share(result, center.value) >= needed.exact()
   }
 
+  claim if succeeds and @notation == :percent and center.value.exact() == 0 {
+    result.exact() >= if was_percent { written.exact() } else { 0 }
+  }
+
   claim if succeeds and @notation != :percent { result.exact() >= needed.exact() }
+  claim if succeeds and @notation == :parentheses { result.place <= center.value.place }
 
   if @notation == :percent {
     return @fit_percent(needed, written, was_percent, center.value)
@@ -239,6 +246,11 @@ fn Format.fit_percent(
   value: Number,
 ) -> Number {
   claim if succeeds { exact_share(result, value) >= needed.exact() }
+
+  // Every percentage of zero is the same size, so only this keeps a margin's sides in order.
+  claim if succeeds and value.exact() == 0 {
+    result.exact() >= if was_percent { written.exact() } else { 0 }
+  }
 
   // One digit of a percentage that never ends could nearly double the margin.
   fewest_digits = if @precision is :margin_digits(count) { Int(count) } else { 2 }
@@ -263,7 +275,9 @@ fn Format.fit_percent(
 // Returns `offset` as a percentage of `value`, with at least `digits` digits. One that would never
 // end is rounded up to that many, or to `fewest_inexact` if that's more.
 fn to_percent(offset: Number, value: Number, digits: Size, fewest_inexact: Size) -> Number {
+  claim fails == (value.exact() == 0 and offset.exact() != 0)
   claim if succeeds { exact_share(result, value) >= offset.exact() }
+  claim if succeeds and offset.exact() == 0 { result.exact() == 0 }
 
   if offset.is_zero() { return Number.zero() }
   if value.is_zero() { fail PercentOfZero {} }

@@ -3,6 +3,7 @@
 
 pub module
 
+must only panic explicitly
 must terminate
 
 import ./number
@@ -36,11 +37,15 @@ pub const default_max_digits = 5_000
 // Reads a whole text as one measurement or limit. `max_digits` is the most that any of its numbers
 // may have when written without an exponent, since exact bounds for 1e999999999 ± 1 fill memory.
 pub fn parse(text: Str, max_digits: u32 = default_max_digits) -> Reading fails ParseError {
+  claim never panics except ["deep recursion"]
+
   parsing.parse(text, max_digits)
 }
 
 // Reads a single number, such as 1.20, to build a reading from or to compare with its bounds.
 pub fn parse_number(text: Str, max_digits: u32 = default_max_digits) -> Number fails ParseError {
+  claim never panics except ["deep recursion"]
+
   parsing.parse_number(text, max_digits)
 }
 
@@ -54,6 +59,7 @@ pub fn rewrite(
   rounding: Round = :half_even,
   exponent: Exponent = :automatic,
 ) -> Rewritten fails PercentOfZero {
+  claim never panics except [number.to_place, "deep recursion"]
   claim if fails { notation == :percent }
 
   // The new bounds contain the old ones.

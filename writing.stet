@@ -1,6 +1,6 @@
 // Writes a reading as text, with exactly the digits that it has.
 
-import ./number { Number }
+import ./number { Number, Position }
 import ./reading { Margin, Measurement, Reading }
 
 // How margins are written. All but `symmetric` keep a lopsided margin lopsided.
@@ -20,7 +20,7 @@ pub type Notation = parentheses | plus_minus | symmetric | lopsided | percent
 pub type Exponent = automatic | plain | scientific | engineering
 
 internal fn write(reading: Reading, notation: Notation, style: Exponent) -> Text {
-  require notation != :parentheses or fits_parentheses(reading)
+  proved require if reading is :measured(measurement) { notation.can_hold(measurement) }
 
   match reading {
     :measured(measurement) => write_measurement(measurement, notation, style)
@@ -32,11 +32,13 @@ internal fn write(reading: Reading, notation: Notation, style: Exponent) -> Text
 }
 
 // Parentheses can't hold a percentage, or a margin that ends before the value does.
-fn fits_parentheses(reading: Reading) -> Bool {
-  :measured(measurement) = reading else return true
-  measurement.margins.all(margin => {
-    not margin.is_percent and max(margin.lower.place, margin.upper.place) <= measurement.value.place
-  })
+pub spec fn Notation.can_hold(self, measurement: Measurement) -> Bool {
+  every margin in measurement.margins { @can_hold_margin(margin, measurement.value) }
+}
+
+pub spec fn Notation.can_hold_margin(self, margin: Margin, value: Number) -> Bool {
+  self != :parentheses
+    or (not margin.is_percent and max(margin.lower.place, margin.upper.place) <= value.place)
 }
 
 fn write_measurement(measurement: Measurement, notation: Notation, style: Exponent) -> Text {
@@ -59,7 +61,7 @@ fn write_measurement(measurement: Measurement, notation: Notation, style: Expone
   }
 }
 
-fn in_parentheses(margin: Margin, value: Number, exponent: Int) -> Text {
+fn in_parentheses(margin: Margin, value: Number, exponent: Position) -> Text {
   // A margin that's finer than the value is written with its point, as in 1.2(0.05), since 1.20(5)
   // would add a digit to the value.
   counts_last_digits = margin.lower.place == value.place and margin.upper.place == value.place
@@ -68,7 +70,7 @@ fn in_parentheses(margin: Margin, value: Number, exponent: Int) -> Text {
   if margin.label is some(label) { "({digits})({label})" } else { "({digits})" }
 }
 
-fn in_the_open(margin: Margin, notation: Notation, exponent: Int) -> Text {
+fn in_the_open(margin: Margin, notation: Notation, exponent: Position) -> Text {
   scale = if margin.is_percent { 0 } else { exponent }
   digits = if margin.is_symmetric() and notation != :lopsided {
     "± {margin.upper.mantissa(scale)}{unit_sign(margin)}"
@@ -80,7 +82,7 @@ fn in_the_open(margin: Margin, notation: Notation, exponent: Int) -> Text {
 }
 
 // Writes both sides with their signs. A zero takes the sign that's usual for its side.
-fn sides(margin: Margin, scale: Int) -> Text {
+fn sides(margin: Margin, scale: Position) -> Text {
   upper_sign = if margin.upper.is_negative() { "-" } else { "+" }
   lower_sign = if margin.lower.is_negative() or margin.lower.is_zero() { "-" } else { "+" }
   upper = "{upper_sign}{margin.upper.abs().mantissa(scale)}{unit_sign(margin)}"
@@ -92,13 +94,13 @@ fn unit_sign(margin: Margin) -> Str {
   if margin.is_percent { "%" } else { "" }
 }
 
-fn suffix(exponent: Int) -> Text {
+fn suffix(exponent: Position) -> Text {
   if exponent == 0 { "" } else { "e{exponent}" }
 }
 
 // Returns one exponent for all of `numbers`. It's never below a number's last digit, since that
 // number would need more zeros.
-fn choose_exponent(numbers: [Number], style: Exponent) -> Int {
+fn choose_exponent(numbers: [Number], style: Exponent) -> Position {
   require not numbers.is_empty()
 
   largest = numbers.max_by(number => number.leading_place()) else never

@@ -1,7 +1,9 @@
 // Rewrites readings that were built by hand, so that the writer gets some that no generated text
 // would give it.
 
-import uncertainty { Exponent, Label, Limit, Notation, Reading, Relation, parse, rewrite }
+import uncertainty {
+  Exponent, Label, Limit, Notation, Precision, Reading, Relation, parse, rewrite,
+}
 import ./model { Doubt, Figure, Model, Rule, has_bounds }
 
 type Place = Int where -7 <= it <= 3
@@ -146,4 +148,20 @@ test "a built limit's text reads back, with its own sign" (
     expect parse(result.text) == result.reading
     expect parse("{original}") == original
   }
+}
+
+test "a measurement can be rewritten at the furthest places that can be built" {
+  exponent = each(Int(i32.min_value()) + 3, Int(i32.max_value()))
+  plain = Doubt {
+    one: Figure { coefficient: 71, place: -3 },
+    other: Figure { coefficient: -2, place: 0 },
+    is_percent: false,
+    label: none,
+  }
+
+  doubts: List<Doubt> = [plain, Doubt { ..plain, is_percent: true }]
+  model = Model { value: Figure { coefficient: 997, place: -1 }, doubts, exponent }
+  precision = each(Precision.as_written, :value_digits(2), :margin_digits(1))
+  result = rewrite(model.reading(), each(Notation.all), precision)
+  expect parse(result.text, max_digits: u32.max_value()) == result.reading
 }
