@@ -210,6 +210,13 @@ test "a lopsided percentage needs its sign only at the end" {
   expect read("100 +80%/-20") fails ParseError { problem: :mixed_percent, .. }
 }
 
+test "only a zero may go without its sign" {
+  expect read(each("5 /-1", "5 1/-1", "5 0.1/-1")) fails ParseError {
+    problem: :unexpected_text,
+    offset: 2,
+  }
+}
+
 test "ranges, dates and fractions aren't lopsided margins" {
   text = each("5-10", "5 +0.2", "2027-01-09", "5 +1/2", "5 +0.2 0.1", "1.2(+3)")
   expect read(text) fails ParseError { problem: :expected_other_side, .. }

@@ -31,6 +31,11 @@ test "a carry doesn't leave an extra digit" {
   expect rounded("9.96", :decimals(1)) == "10.0"
 }
 
+test "the Particle Data Group's rule changes exactly at 355" {
+  expect Precision.particle_data_group.last_place(parse_number("0.354", 9)) == -2
+  expect Precision.particle_data_group.last_place(parse_number("0.355", 9)) == -1
+}
+
 test "the Particle Data Group keeps two digits up to 354, and again from 1000" {
   expect rounded("0.1004", :particle_data_group) == "0.10"
   expect rounded("0.3549", :particle_data_group) == "0.35"

@@ -157,6 +157,10 @@ test "the widest margin makes up for the value's move, if the others haven't" {
     == "≈ 12.3 ± 0.3 (a) ± 0.4 (b)"
 }
 
+test "of two margins that are as wide, the first makes up for the move" {
+  expect rewritten("12.34 ± 0.20 ± 0.20", :plus_minus, :decimals(1)) == "≈ 12.3 ± 0.3 ± 0.2"
+}
+
 test "a percentage is rounded to its own digits" {
   expect rewritten("12.3 ± 2%", :percent, :margin_digits(1)) == "12.3 ± 2%"
   expect rewritten("12.34 ± 2%", :percent, :margin_digits(1)) == "≈ 12.3 ± 3%"
@@ -171,4 +175,14 @@ test "a limit is rounded outward, whatever the mode" {
   expect rewritten(">0.0599", :parentheses, :margin_digits(1), rounding) == "≈ >0.05"
   expect rewritten("≤-0.0599", :percent, :value_digits(1), rounding) == "≈ ≤-0.05"
   expect rewritten("≥0.004", :symmetric, :decimals(1), rounding) == "≈ ≥0.0"
+}
+
+test "a limit is rounded outward on either side of zero" {
+  expect rewritten("<-0.051", :plus_minus, :decimals(2)) == "≈ <-0.05"
+  expect rewritten(">-0.051", :plus_minus, :decimals(2)) == "≈ >-0.06"
+  expect rewritten("<-0.004", :plus_minus, :decimals(2)) == "≈ <0.00"
+}
+
+test "a carry leaves no extra digit in the value of a percentage" {
+  expect rewritten("9.96 ± 0.02", :percent, :value_digits(2)) == "≈ 10 ± 0.6%"
 }

@@ -4,27 +4,7 @@
 import uncertainty {
   Exponent, Label, Limit, Notation, Precision, Reading, Relation, parse, rewrite,
 }
-import ./model { Doubt, Figure, Model, Rule, has_bounds }
-
-type Place = Int where -7 <= it <= 3
-
-data Drawn { coefficient: i16, place: Place }
-
-data DrawnMargin { one: Drawn, other: Drawn?, is_percent: Bool, label: Text }
-
-data Built { value: Drawn, margins: List<DrawnMargin>, exponent: i8 } where margins.size <= 3
-
-fn Drawn.figure(self) -> Figure { Figure { coefficient: @coefficient, place: @place } }
-
-fn Built.model(self) -> Model {
-  doubts = @margins.map(margin => {
-    one = margin.one.figure()
-    other = margin.other?.figure() else Figure { ..one, coefficient: -one.coefficient }
-    Doubt { one, other, is_percent: margin.is_percent, label: Label.of(margin.label) }
-  })
-
-  Model { value: @value.figure(), doubts, exponent: @exponent }
-}
+import ./model { Built, Doubt, Drawn, Figure, Model, Rule, has_bounds }
 
 // Checks what a user would see, which is the text and `is_rounded`.
 fn check_rewrite(model: Model, notation: Notation, rule: Rule, rounding: Round, style: Exponent) {

@@ -30,7 +30,7 @@ pub fn Doubt.sides(self) -> (Figure, Figure) {
   if @one.units() < @other.units() { (@one, @other) } else { (@other, @one) }
 }
 
-fn Doubt.offset(self, side: Figure, value: Figure) -> i128 {
+pub fn Doubt.offset(self, side: Figure, value: Figure) -> i128 {
   if not @is_percent { return side.units() }
   coefficient = side.coefficient * value.coefficient.abs()
   Figure { coefficient, place: side.place + value.place - 2 }.units()
@@ -60,8 +60,11 @@ pub fn Model.bounds(self) -> (Number, Number) {
     highest += doubt.offset(upper, @value)
   }
 
-  place = i32(finest_place + @exponent)
-  (Number.new(Integer.from_i128(lowest), place), Number.new(Integer.from_i128(highest), place))
+  (@number(lowest), @number(highest))
+}
+
+pub fn Model.number(self, units: i128) -> Number {
+  Number.new(Integer.from_i128(units), i32(finest_place + @exponent))
 }
 
 pub fn has_bounds(reading: Reading, bounds: (Number, Number)) -> Bool {
@@ -83,6 +86,27 @@ pub fn Model.printed(self) -> Reading {
 fn Figure.down_to_ones(self) -> Figure {
   if @place <= 0 { return self }
   Figure { coefficient: @coefficient * Int(10).pow(@place), place: 0 }
+}
+
+// What tests draw, to make a model from.
+pub type Place = Int where -7 <= it <= 3
+
+pub data Drawn { coefficient: i16, place: Place }
+
+pub data DrawnMargin { one: Drawn, other: Drawn?, is_percent: Bool, label: Text }
+
+pub data Built { value: Drawn, margins: List<DrawnMargin>, exponent: i8 } where margins.size <= 3
+
+pub fn Drawn.figure(self) -> Figure { Figure { coefficient: @coefficient, place: @place } }
+
+pub fn Built.model(self) -> Model {
+  doubts = @margins.map(margin => {
+    one = margin.one.figure()
+    other = margin.other?.figure() else Figure { ..one, coefficient: -one.coefficient }
+    Doubt { one, other, is_percent: margin.is_percent, label: Label.of(margin.label) }
+  })
+
+  Model { value: @value.figure(), doubts, exponent: @exponent }
 }
 
 pub type Count = u16 where 1 <= it <= 5

@@ -1,0 +1,101 @@
+// Checks that a rewrite keeps as many digits as were asked for, and widens no more than it must. A
+// rewrite that threw away too much would still contain the old bounds.
+
+import uncertainty { Measurement, Notation, Number, Precision, Reading, rewrite }
+import ./model { Built, Count, Figure, Model, Place }
+
+// Lopsided notation rounds each side by itself.
+fn rounded(model: Model, precision: Precision, rounding: Round) -> Measurement {
+  result = rewrite(model.reading(), :lopsided, precision, rounding)
+  :measured(measurement) = result.reading else panic("it's a measurement")
+  measurement
+}
+
+fn rounded_at(model: Model, place: Int, rounding: Round) -> Measurement {
+  rounded(model, :decimals(i16(-place)), rounding)
+}
+
+// Returns each margin's lower and upper offset.
+fn offsets(model: Model) -> List<(Number, Number)> {
+  model.doubts.map(doubt => {
+    (lower, upper) = doubt.sides()
+    (model.number(doubt.offset(lower, model.value)), model.number(doubt.offset(upper, model.value)))
+  })
+}
+
+// Returns the place of the first digit of the smallest side that isn't zero.
+fn first_place(margins: [(Number, Number)]) -> Int? {
+  margins
+    .flat_map(((lower, upper)) => [lower, upper])
+    .filter(side => not side.is_zero())
+    .map(side => side.place + side.significant_digits() - 1)
+    .min()
+}
+
+// Returns true if `side` is `needed`, or is past it by less than one at `place`.
+fn just_covers(side: Number, needed: Number, place: Int) -> Bool {
+  excess = side.subtract(needed)
+  not excess.is_negative() and excess.compare(Figure { coefficient: 1, place }.number()) < 0
+}
+
+test "a value has just the digits that were asked for, if it had them" (
+  built: Built,
+  count: Count,
+  rounding: Round,
+) {
+  original = built.model().reading()
+  had = if built.value.coefficient == 0 { 0 } else { "{Int(built.value.coefficient).abs()}".size }
+  for notation in Notation.all {
+    if notation == :percent and had == 0 { continue }
+    result = rewrite(original, notation, :value_digits(count), rounding)
+    expect result.reading.value()?.significant_digits() == min(had, count)
+  }
+}
+
+test "the smallest side decides the last place, which is one higher after a carry" (
+  built: Built,
+  count: Count,
+  rounding: Round,
+) {
+  model = built.model()
+  result = rounded(model, :margin_digits(count), rounding)
+  first = first_place(offsets(model)) else {
+    expect result == rounded(model, :as_written, rounding)
+    return
+  }
+
+  place = first - count + 1
+  plain = rounded_at(model, place, rounding)
+  new_first = first_place(plain.margins.map(margin => (margin.lower, margin.upper))) else first
+  expect result == if new_first > first { rounded_at(model, place + 1, rounding) } else { plain }
+}
+
+test "each side is rounded outward, and only one margin goes any further than that" (
+  built: Built,
+  drawn_place: Place,
+  rounding: Round,
+) {
+  model = built.model()
+  if model.doubts.is_empty() { return }
+  place = drawn_place + model.exponent
+  result = rounded_at(model, place, rounding)
+  bounds = Reading.measured(result).bounds()
+  (lowest, highest) = model.bounds()
+  new_lowest = bounds.lower?.value else panic("it's a measurement")
+  new_highest = bounds.upper?.value else panic("it's a measurement")
+
+  var stretched = 0
+  for at, (lower, upper) in offsets(model) {
+    margin = result.margins[at]
+    expect margin.lower.place >= place and margin.upper.place >= place
+
+    // A side may only be stretched as far as it takes to reach the old bound.
+    is_lower_plain = just_covers(margin.lower.negated(), lower.negated(), place)
+    is_upper_plain = just_covers(margin.upper, upper, place)
+    expect is_lower_plain or just_covers(new_lowest.negated(), lowest.negated(), place)
+    expect is_upper_plain or just_covers(new_highest, highest, place)
+    if not is_lower_plain or not is_upper_plain { stretched += 1 }
+  }
+
+  expect stretched <= 1
+}
