@@ -172,6 +172,26 @@ test "malformed text is refused, with where and why" {
   expect "{ParseError { problem: :expected_number, offset: 5 }}" == "at byte 5: expected a number"
 }
 
+test "each refusal says what to write instead" {
+  (text, message) = each(
+    ("(1.23)", "at byte 5: expected a margin, as in (1.2 ± 0.3)"),
+    ("1.2(3", "at byte 5: expected a closing parenthesis"),
+    ("1e", "at byte 2: expected an exponent, as in e-5 or × 10^-5"),
+    (
+      "1 ± 3e4",
+      "at byte 6: write (1.2 ± 0.3)e4 if this exponent is shared, or 1.2e0 ± 0.3e4 if it isn't",
+    ),
+    ("5 +0.2", "at byte 6: expected the margin's other side, as in +0.2/-0.1"),
+    ("5 +2%/-1", "at byte 8: both sides of a margin must be percentages, or neither"),
+    ("5(2)(e3)", "at byte 5: expected a label, such as (stat)"),
+    ("<5(1)", "at byte 2: a limit can't have a margin"),
+    ("5 mm", "at byte 2: unexpected text"),
+    ("1e5000", "at byte 1: a number needs more than max_digits (5000) digits"),
+  )
+
+  expect ("{read(text)}" catch e { "{e}" }) == message
+}
+
 test "text that would be misread if it were skipped is refused" {
   text =
     each("1,234", "1 000", "1.234 5", "1.2.3", "5%", "5 mm", "12.3 ± 0.4 k", "1 ± 2%%", "1 ± 2 ()")

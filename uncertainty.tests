@@ -56,6 +56,7 @@ test "a percentage that never ends is rounded outward" {
 
 test "no percentage of zero covers a margin" {
   expect rewrite(parse("0.0 ± 0.1"), :percent) fails PercentOfZero {}
+  expect "{PercentOfZero {}}" == "a margin can't be written as a percentage of zero"
   expect rewritten("0.0 ± 5%", :percent) == "0.0 ± 5%"
 }
 
