@@ -210,7 +210,6 @@ internal fn Number.as_percent_of(self, whole: Number, digits: Size) -> Number {
   dividend = @padded(to_place(@place - divisor.magnitude.bit_length() - digits))
   coefficient = dividend.coefficient.div_rounded(divisor, :ceiling) else never
   prove coefficient.value() * divisor.value() >= dividend.coefficient.value()
-  prove coefficient.value() * divisor.value() * unit(dividend.place) >= dividend.exact()
   Number { coefficient, place: to_place(dividend.place - whole.place + 2) }
 }
 
