@@ -15,6 +15,7 @@
 5. A rewrite never gives my value a digit that I didn't write, and never drops, relabels or narrows a margin.
 6. The text of a rewrite reads back as exactly the reading that came with it.
 7. Text that's malformed or could mean two things is refused, and never guessed at.
+8. No text makes parsing panic or loop forever.
 
 ## Other rules
 - Zero has no sign and no significant digits, so `-0.00` is read as `0.00`. Its place still shows its precision, so shortening `± 0.00` to `± 0.0` is rounding. Converting it to or from a percentage isn't.

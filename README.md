@@ -68,21 +68,32 @@ Units and digit separators are refused, so strip them first. So is `12.3 ± 0.4e
 - `:percent` fails with `PercentOfZero` if the value is zero, or rounds to zero, and has a margin to cover.
 
 ## What's proved
-For every reading and every choice of options, in calls that return:
+For every reading and every choice of options:
 - `bounds()` allows exactly the numbers that the value and its margins, or the limit, allow. Adding, subtracting and comparing numbers is exact.
 - The bounds of a rewritten reading contain the old ones.
-- A limit is rewritten as a limit with the same relation, and has no value. A measurement stays a measurement.
-- A rewritten value never ends at a finer place than the old one, and with `:as_written` it's the same, digit for digit.
+- A limit is rewritten as a limit with the same relation, and has no value. Its threshold moves outward by less than one in its last digit. A measurement stays a measurement.
+- A rewritten value is the old one rounded once, in the chosen mode. It never ends at a finer place than the old one, and with `:as_written` it's the same, digit for digit.
+- With `:decimals(n)`, a value or a threshold keeps n decimals, or all that it had if that's fewer.
 - Each margin keeps its position and its label, and is no narrower on either side.
-- If `is_rounded` is false, the bounds are the same, and so is the value, digit for digit.
+- `is_rounded` is true exactly when the value, its digits or the bounds changed, or a threshold or either side of a margin lost a digit, even a zero. For a margin that becomes a percentage or stops being one, that counts the significant digits of each side that isn't zero.
 - Only `:percent` can fail.
 
-Those are about the `reading` in a result, and rely on the claims of Stet's big integers.
+And for every call:
+- It ends. For the parser's loop over margins, that's because it checks on each pass that it has moved.
+- No text makes `parse` or `parse_number` panic.
+- No index, sum or conversion in the package can panic. `rewrite` and `bounds()` have one deliberate panic, for a number whose last digit would be more than 2^55 places from its point.
+
+Where the proofs stop:
+- The first list is about the `reading` in a result, and not its `text`. It covers the calls that return.
+- They rely on the claims of Stet's big integers, and don't cover running out of memory, or of stack inside those.
+- They don't limit time. `max_digits` only applies to parsing, so a reading that you build with places a billion apart needs a billion digits.
 
 ## What's only tested
-- All that touches text: that `parse` reads it correctly or refuses it, and that a result's `text` reads back as its `reading`. Generated texts are compared with a model in plain integers.
-- That rounding keeps the digits that were asked for, follows the chosen mode, and widens a single margin no more than it must.
-- That `is_rounded` is false when nothing was lost, and true when a margin or a limit lost only zeros.
-- That no text causes a panic.
+- That `parse` reads a text correctly or refuses it. Each spelling of a sign or a superscript has a test, and generated texts with every form of margin and exponent are compared digit for digit with a model in plain integers.
+- That a result's `text` is in the chosen notation, and reads back as its `reading`. That's tried on those texts and on readings built by hand.
+- That the rules which count significant digits keep as many as were asked for, that margins end where the rule says, and that they're widened no more than they must be.
+- That a change to `:parentheses`, `:plus_minus` or `:lopsided` alone rounds nothing, and that `:percent` only fails on a value that is or rounds to zero.
+- That numbers at the furthest places that `Number.new` allows don't reach the deliberate panic. Parsing stays within 2^32 places of the point.
 
-A `Margin` that you build is checked at run time to have its sides in order, and a `Label` to be one that can be read back.
+## What's checked at run time
+A `Margin` that you build has to have its sides in order, and a `Label` has to be one that can be read back. Either panics if it doesn't, so use `Label.of` on outside text.
