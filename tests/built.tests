@@ -142,6 +142,11 @@ test "a measurement can be rewritten at the furthest places that can be built" {
   doubts: List<Doubt> = [plain, Doubt { ..plain, is_percent: true }]
   model = Model { value: Figure { coefficient: 997, place: -1 }, doubts, exponent }
   precision = each(Precision.as_written, :value_digits(2), :margin_digits(1))
-  result = rewrite(model.reading(), each(Notation.all), precision)
-  expect parse(result.text, max_digits: u32.max_value()) == result.reading
+  notation = each(Notation.all)
+  near = rewrite(Model { ..model, exponent: 100 }.reading(), notation, precision)
+  expect parse(near.text) == near.reading
+
+  // The text should differ from that of a nearby measurement only in its exponent.
+  expected = near.text.replace("e101", "e{exponent + 1}").replace("e102", "e{exponent + 2}")
+  expect rewrite(model.reading(), notation, precision).text == expected
 }
