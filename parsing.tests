@@ -305,10 +305,16 @@ test "an exponent that may or may not be shared is refused" {
   expect read(text) fails ParseError { problem: :ambiguous_exponent, .. }
 }
 
+test "an exponent that only percentages follow may still be shared, so it's refused" {
+  text = each("12.3 ± 0.4e3 ± 5%", "12.3 ± 0.4× 10³ (stat) ± 5% (scale) +2/-1%")
+  expect read(text) fails ParseError { problem: :ambiguous_exponent, offset: 11 }
+  expect read("100 ± 2e1 ± 5%") fails ParseError { problem: :ambiguous_exponent, offset: 8 }
+}
+
 test "an exponent that more margins follow belongs to its own number" {
   expect bounds(each("1.2e3(1) ± 5%", "1.2e3 ± 1e2 ± 5%")) == "[1.04e3, 1.36e3]"
   expect bounds("100 ± 2e1 ± 1") == "[79, 121]"
-  expect bounds("100 ± 2e1 ± 5%") == "[75, 125]"
+  expect bounds(each("100e0 ± 2e1 ± 5%", "(100 ± 2e1 ± 5%)")) == "[75, 125]"
   expect bounds("100 +2e1/-1") == "[99, 120]"
 }
 
