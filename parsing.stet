@@ -111,9 +111,15 @@ fn Parser.measurement(edit self) -> Measurement {
   is_grouped = @eat("(")
   value = @value()
   var margins = List<Margin>()
+  var final_exponent: Size? = none
   var unread = @scanner.remaining()
   while @margin(value) is some(margin) {
     margins.push(Margin { ..margin, label: @label() })
+
+    // No percentage takes a shared exponent, so one that only percentages follow is still final.
+    if @has_open_margin and (@latest_exponent is not none or not margin.is_percent) {
+      final_exponent = @latest_exponent
+    }
 
     // Every margin has a digit, but this shows an importer's compiler that the loop ends.
     if @scanner.remaining() >= unread { fail @error(:unexpected_text) }
@@ -124,7 +130,7 @@ fn Parser.measurement(edit self) -> Measurement {
     // In accounts, (1.23) is a negative number.
     if margins.is_empty() { fail @error(:expected_margin) }
     @expect_closing()
-  } else if @own_exponents == 1 and @has_open_margin and @latest_exponent is some(offset) {
+  } else if @own_exponents == 1 and final_exponent is some(offset) {
     // Some tools share the exponent of 12.3 ± 0.4e3 with the value, and others don't.
     fail ParseError { problem: :ambiguous_exponent, offset }
   }

@@ -55,7 +55,7 @@ test "a reading can be built from its numbers" {
 }
 
 test "the longest numbers that are allowed can be rewritten" {
-  reading = parse("{"7".repeat(2_500)}.{"3".repeat(2_500)} ± 1e-4999 ± {"9".repeat(5_000)}%")
+  reading = parse("{"7".repeat(2_500)}.{"3".repeat(2_500)}e0 ± 1e-4999 ± {"9".repeat(5_000)}%")
   result = rewrite(reading, each(Notation.all))
   expect parse(result.text, max_digits: 20_000) == result.reading
 }
