@@ -292,8 +292,7 @@ test "a shared exponent leaves a percentage alone" {
 }
 
 test "each number may have its own exponent" {
-  text =
-    each("1.23e-2 ± 4e-4", "1.23e-2 ± 0.0004", "1.23e-2(4)", "1.23e-2(0.04)", "(0.0123 ± 4e-4)")
+  text = each("1.23e-2 ± 4e-4", "1.23e-2 ± 0.0004", "1.23e-2(4)", "(0.0123 ± 4e-4)")
   expect read(text) == read("0.0123 ± 0.0004")
   expect read("1.2 +3e-2/-1e-2") == read("1.2 +0.03/-0.01")
   expect bounds("12.3e0 ± 0.4e3") == "[-387.7, 412.3]"
@@ -309,6 +308,12 @@ test "an exponent that only percentages follow may still be shared, so it's refu
   text = each("12.3 ± 0.4e3 ± 5%", "12.3 ± 0.4× 10³ (stat) ± 5% (scale) +2/-1%")
   expect read(text) fails ParseError { problem: :ambiguous_exponent, offset: 11 }
   expect read("100 ± 2e1 ± 5%") fails ParseError { problem: :ambiguous_exponent, offset: 8 }
+}
+
+test "a margin with a point may or may not share the exponent in front of it, so it's refused" {
+  text = each("1.23e-2 (0.0004)", "1.23e-2(0.04)", "1.23e3(50.0)", "1.23×10³(2)(+5/-0.5)")
+  expect read(text) fails ParseError { problem: :ambiguous_exponent, offset: 4 }
+  expect read("1.23e+00 (0.04)") == read("1.23 ± 0.04")
 }
 
 test "an exponent that more margins follow belongs to its own number" {
