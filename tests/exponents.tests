@@ -37,3 +37,16 @@ test "a percentage at the end neither raises a doubt about an exponent, nor sett
   for margin in margins.first_items(3) { text.add(margin.spelled()) }
   for ending in [" ± 5%", " +2/-1% (scale) ± 5%"] { expect is_read(text + ending) == is_read(text) }
 }
+
+test "parentheses with a point say what the same margin does in the open, or are refused" (
+  value: Term,
+  whole: u8,
+  fraction: u8,
+) {
+  size = "{whole}.{fraction}"
+  for (inside, open) in [(size, "± {size}"), ("+{size}/-.5", "+{size}/-.5")] {
+    text = "{value.spelled()} ({inside})"
+    if is_read(text) { expect parse(text) == parse("{value.spelled()} {open}") }
+    expect is_read(text) == ((value.power else 0) == 0)
+  }
+}
