@@ -4,6 +4,7 @@
 - **How do several margins make one pair of bounds?** They're added, which is the worst case. Adding in quadrature gives narrower bounds that aren't exact, and assumes that the margins are independent.
 - **What are the bounds of a bare number, such as `1.20`?** Both are the number itself. No half digit of doubt is assumed.
 - **Is the exponent in `12.3 ± 0.4e3` shared?** Some tools say yes and others no, and a wrong guess is off by a factor of 1,000. So it's refused, and the message shows how to write either meaning. So is `12.3 ± 0.4e3 ± 5%`, since a shared exponent wouldn't apply to the percentage, and `1.2 ± 0.3e-3%`, whose percent sign may be a unit.
+- **Does the exponent in `1.23e-2(0.04)` apply to the margin?** A table of means and errors writes the same measurement as `1.23e-2 (0.0004)`, so both are refused, unless the exponent is 0. `1.23e-2(4)` and `1.23(0.04)e-2` have one meaning, and are read.
 - **Are the zeros in `1200` significant?** Yes, since they were written. `1.2e3` has two digits.
 
 ## Rules that must always hold

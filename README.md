@@ -37,7 +37,7 @@ fn main() {
 | An exponent on each number | `1.23e-5 ± 4e-7` |
 | A limit | `<0.05`, `<=0.05`, `≤0.05`, `>3e8`, `>=3`, `≥3` |
 
-Units and digit separators are refused, so strip them first. So is `12.3 ± 0.4e3`, whose exponent may or may not be shared. A number may have 5,000 digits when written without an exponent, unless you pass another `max_digits`.
+Units and digit separators are refused, so strip them first. So are `12.3 ± 0.4e3` and `1.23e-2(0.04)`, whose exponent may or may not be shared. A number may have 5,000 digits when written without an exponent, unless you pass another `max_digits`.
 
 - `reading.bounds()` gives the exact bounds, and `bounds.has(number)` tests a number against them. **Several margins add up as a worst case,** and not in quadrature. A limit is unbounded on one side, and a bare number is its own bounds.
 - A `Number` is `coefficient` × 10^`place`, and has `significant_digits()`, `compare`, `add` and `subtract`. `==` tells `1.20` from `1.2`, but not `1.234(5)` from `1.234 ± 0.005`.

@@ -230,8 +230,16 @@ fn Parser.amount(edit self, setting: Setting) -> Amount {
   start = @next_offset()
   number = @unsigned()
   has_point = @scanner.text_since(start).contains(".")
-  exponent = if has_point { value.exponent } else { value.number.place }
-  Amount { number: @scaled(number, exponent, start), is_percent: false }
+  if not has_point {
+    return Amount { number: @scaled(number, value.number.place, start), is_percent: false }
+  }
+
+  // 1.23e-2 (0.0004) and 1.23e-2(0.04) are both written for the same measurement.
+  if value.exponent != 0 and @latest_exponent is some(offset) {
+    fail ParseError { problem: :ambiguous_exponent, offset }
+  }
+
+  Amount { number, is_percent: false }
 }
 
 fn Parser.is_at_label(self) -> Bool {

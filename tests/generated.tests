@@ -1,7 +1,7 @@
 // Tries the package as its users see it, on generated texts. Each is spelled out here beside a
 // model of what it means.
 
-import uncertainty { Exponent, Label, Notation, parse, rewrite }
+import uncertainty { Exponent, Label, Notation, ParseError, Reading, parse, rewrite }
 import ./model { Count, Doubt, Figure, Model, Rule, has_bounds }
 
 type Decimals = Int where 0 <= it <= 4
@@ -118,10 +118,26 @@ fn Sample.in_the_open(self, side: Side, power: Power?) -> Figure {
   side.figure(if @exponents is :own(_) { power else 0 } else { 0 })
 }
 
-// Digits without a point count the value's last digits. Either way, they share its exponent.
+// Digits without a point count the value's last digits.
 fn Sample.in_parentheses(self, side: Side) -> Figure {
-  power = Int(@value_power() else 0)
-  side.figure(if side.numeral.decimals == 0 { power - @value.numeral.decimals } else { power })
+  if side.numeral.decimals > 0 { return side.figure() }
+  side.figure((@value_power() else 0) - @value.numeral.decimals)
+}
+
+fn Form.has_point_in_parentheses(self) -> Bool {
+  match self {
+    :in_parentheses(size) => size.decimals > 0
+    :lopsided_in_parentheses(one, other) => one.numeral.decimals > 0 or other.numeral.decimals > 0
+    :symmetric(..) | :lopsided(..) => false
+  }
+}
+
+// Returns none for a text like 1.23e-2(0.04), after checking that it's refused.
+fn Sample.parsed(self) -> Reading? {
+  has_point = @margins.any(((form, _)) => form.has_point_in_parentheses())
+  if not has_point or (@value_power() else 0) == 0 { return parse(@spelled()) }
+  expect parse(@spelled()) fails ParseError { problem: :ambiguous_exponent, .. }
+  none
 }
 
 fn Sample.model(self) -> Model {
@@ -144,7 +160,7 @@ fn Sample.model(self) -> Model {
 }
 
 test "a text has the digits and bounds that the model gives it" (sample: Sample) {
-  reading = parse(sample.spelled())
+  reading = sample.parsed() else return
   expect reading == sample.model().reading()
   expect has_bounds(reading, sample.model().bounds())
   expect parse("{reading}") == sample.model().printed()
@@ -156,7 +172,7 @@ test "a rewrite's text reads back, and contains the model's bounds" (
   rounding: Round,
   exponent: Exponent,
 ) {
-  original = parse(sample.spelled())
+  original = sample.parsed() else return
   for notation in Notation.all {
     result = rewrite(original, notation, rule.precision(), rounding, exponent) catch _ {
       expect notation == :percent
@@ -175,8 +191,9 @@ test "a rewrite's text reads back, and contains the model's bounds" (
 }
 
 test "a rewrite that needs no rounding does none" (sample: Sample, exponent: Exponent) {
+  original = sample.parsed() else return
   for notation in [Notation.parentheses, :plus_minus, :lopsided] {
-    expect not rewrite(parse(sample.spelled()), notation, exponent: exponent).is_rounded
+    expect not rewrite(original, notation, exponent: exponent).is_rounded
   }
 }
 
@@ -206,10 +223,9 @@ test "a value has no more digits than were asked for" (
   count: Count,
   rounding: Round,
 ) {
+  original = sample.parsed() else return
   for notation in Notation.all {
-    result = rewrite(parse(sample.spelled()), notation, :value_digits(count), rounding) catch _ {
-      continue
-    }
+    result = rewrite(original, notation, :value_digits(count), rounding) catch _ { continue }
 
     expect (result.reading.value()?.significant_digits() else panic("it's a measurement")) <= count
   }
