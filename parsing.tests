@@ -353,6 +353,26 @@ test "an exponent isn't taken for a label, however it's typeset" {
   expect read("1 ± 2 ({exponent})") fails ParseError { problem: :bad_label, offset: 8 }
 }
 
+test "a power of ten isn't taken for a label, whatever stands around it" {
+  factor = each(
+    "x1e3",
+    "x 0.001",
+    "E-03 mol/L",
+    "e\u{2011}3",
+    "\u{445}10⁹/л",
+    "𝑥10³",
+    "x\u{200b}10^3",
+    "in units of 10⁻³",
+  )
+
+  expect read("1 ± 2 ({factor})") fails ParseError { problem: :bad_label, offset: 8 }
+}
+
+test "a label may have digits that aren't a power of ten" {
+  label = each("PM10", "run 10", "T100", "χ²", "E² term", "E=13 TeV", "E1-E2", "x0", "x1 error")
+  expect "{read("1 ± 2 ({label})")}" == "1 ± 2 ({label})"
+}
+
 test "a label may start like an exponent" {
   label = each("e", "e-", "e⁺", "e+e-", "exp", "E1 cut", "x", "x1")
   expect "{read("1 ± 2 ({label})")}" == "1 ± 2 ({label})"
