@@ -1,7 +1,7 @@
 // An exponent that's applied to the wrong numbers, or to none, gives an answer that looks right and
 // is off by a power of ten. These tests draw the texts in which that could happen.
 
-import uncertainty { parse }
+import uncertainty { Label, ParseError, parse }
 import ./model { Place }
 
 data Term { digits: u8, power: Place? }
@@ -48,5 +48,47 @@ test "parentheses with a point say what the same margin does in the open, or are
     text = "{value.spelled()} ({inside})"
     if is_read(text) { expect parse(text) == parse("{value.spelled()} {open}") }
     expect is_read(text) == ((value.power else 0) == 0)
+  }
+}
+
+// The ways to set a power of ten. Some of these letters are Cyrillic or Greek.
+const times_letters: List<Text> = ["x", "X", "\u{445}", "\u{425}", "\u{3c7}", "\u{3a7}", "ｘ", "𝑥"]
+const e_letters: List<Text> = ["e", "E", "\u{435}", "\u{415}", "ｅ", "𝑒"]
+const words: List<Text> = ["times", "in", "stat, in units of", "k"]
+const gaps: List<Text> = ["", " ", "\u{a0}", "\u{202f}", "\u{200b}", "\u{2060}", "\u{ad}"]
+const signs: List<Text> = ["+", "-", "−", "\u{2010}", "\u{2011}", "–", "—", "－"]
+const units: List<Text> = ["", " m", "/L", " mol/kg", " m²"]
+
+data Factor { power: u8, letter: u8, gap: u8, sign: u8, unit: u8 }
+
+fn pick(choices: [Text], drawn: u8) -> Text { choices[Int(drawn) % choices.size] }
+
+fn Factor.spellings(self) -> List<Text> {
+  gap = pick(gaps, @gap)
+  times = pick(times_letters, @letter) + gap
+  e = pick(e_letters, @letter) + gap
+  word = pick(words, @letter) + gap
+  power = "{pick(signs, @sign)}{gap}{@power}"
+  zeros = "0".repeat(Int(@power) % 9)
+  var raised = "{@power}"
+  for digit, char in "⁰¹²³⁴⁵⁶⁷⁸⁹".char_list() { raised = raised.replace("{digit}", "{char}") }
+
+  var spellings: List<Text> = ["{e}{power}", "{e}^{@power}", "{e}⁻{raised}"]
+  for number in ["1e{power}", "1E{@power}", "10{zeros}", "0.{zeros}1"] {
+    spellings.push(times + number)
+  }
+
+  for ending in ["^{power}", raised, "⁻{raised}", "⁺{raised}"] {
+    spellings.extend(["{times}10{gap}{ending}", "{word}10{gap}{ending}"])
+  }
+
+  // With a unit but no sign, E1 m can't be told from a label like E1 cut.
+  spellings.map(spelling => spelling + pick(units, @unit)) + ["{e}{@power}"]
+}
+
+test "a power of ten is never a label, whether it's parsed or built" (factor: Factor) {
+  for spelling in factor.spellings() {
+    expect Label.of(spelling) is none
+    expect parse("1 ± 2 ({spelling})") fails ParseError { problem: :bad_label, .. }
   }
 }
