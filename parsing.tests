@@ -393,5 +393,6 @@ test "a short text can't ask for a huge number" {
 }
 
 test "a comparison in a label doesn't make a limit" {
-  expect read(each("7 ± 2(e-2<)", "7 ± 2 (p<0.05)")).value() == decimal(7, 0)
+  expect read(each("7 ± 2(a-2<)", "7 ± 2 (p<0.05)")).value() == decimal(7, 0)
+  expect read("7 ± 2(e-2<)") fails ParseError { problem: :bad_label, .. }
 }

@@ -51,20 +51,45 @@ internal fn is_label(text: Str) -> Bool {
     and not chars.any(char => char is '(' | ')' or char.is_unsafe_to_print())
 }
 
-// Taking (x10^3) or (e-3) for a label would lose a factor of 1,000.
+// Taking (x10^3), (e-3 m) or (in units of 10⁻³) for a label would lose a factor of 1,000.
 fn looks_like_exponent(text: Str) -> Bool {
-  chars = text.char_list().filter(char => not char.is_space())
+  var visible = ""
+  for char in text.chars {
+    if not char.is_space() and not unicode.is_default_ignorable(char) { visible.push_char(char) }
+  }
+
+  // NFKC makes superscripts, and wide and italic forms, into plain characters.
+  has_power_of_ten(visible) or starts_like_exponent(unicode.nfkc(visible).char_list())
+}
+
+fn has_power_of_ten(text: Str) -> Bool {
+  text.split_text("10")[1..].any(rest => {
+    rest.decode_char(0) is some((char, _))
+      and char is '^' | '⁺' | '⁻' | '⁰' | '¹' | '²' | '³' | '⁴'..='⁹'
+  })
+}
+
+// The escapes are the Cyrillic and Greek letters that are typed for x and e.
+fn starts_like_exponent(chars: [Char]) -> Bool {
   match chars {
-    ['x' | 'X', '1', '0', ..] => true
-    ['e' | 'E', ..] => chars.any(is_any_digit) and chars[1..].all(is_part_of_power)
+    ['x' | 'X' | '\u{445}' | '\u{425}' | '\u{3c7}' | '\u{3a7}', ..] => match chars[1..] {
+      ['1', '0', ..] | ['0', '.', ..] => true
+      ['1', 'e' | 'E', next, ..] => is_part_of_power(next)
+      _ => false
+    }
+    ['e' | 'E' | '\u{435}' | '\u{415}', next, ..] => {
+      end = chars[1..].find_where(char => not is_part_of_power(char))
+      power = if end is some(size) { chars[1..].first_items(size) } else { chars[1..] }
+
+      // Words may follow a power that has no sign, as in the label E1 cut.
+      power.any(char => char.is_digit()) and (end is none or not next.is_digit())
+    }
     _ => false
   }
 }
 
-fn is_any_digit(char: Char) -> Bool { char is '0'..='9' | '⁰' | '¹' | '²' | '³' | '⁴'..='⁹' }
-
 fn is_part_of_power(char: Char) -> Bool {
-  is_any_digit(char) or char is '^' | '+' | '-' | '−' | '–' | '⁺' | '⁻'
+  char is '0'..='9' | '^' | '+' | '−' or unicode.category(char) == :dash_punctuation
 }
 
 // Returns the margin ± `size`. The sign of `size` is ignored.
