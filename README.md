@@ -71,7 +71,7 @@ Units and digit separators are refused, so strip them first. So are `12.3 ± 0.4
 For every reading and every choice of options:
 - `bounds()` allows exactly the numbers that the value and its margins, or the limit, allow. Adding, subtracting and comparing numbers is exact.
 - The bounds of a rewritten reading contain the old ones.
-- A limit is rewritten as a limit with the same relation, and has no value. Its threshold moves outward by less than one in its last digit. A measurement stays a measurement.
+- A limit is rewritten as a limit with the same relation, and has no value. Its threshold moves outward by less than one in its last digit, never ends at a finer place, and with `:as_written` is the same. A measurement stays a measurement.
 - A rewritten value is the old one rounded once, in the chosen mode. It never ends at a finer place than the old one, and with `:as_written` it's the same, digit for digit.
 - With `:decimals(n)`, a value or a threshold keeps n decimals, or all that it had if that's fewer.
 - Each margin keeps its position and its label, and is no narrower on either side.

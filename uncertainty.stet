@@ -107,6 +107,12 @@ pub fn rewrite(
   // A change of notation alone keeps the value, digit for digit.
   claim if succeeds and precision == :as_written { result.reading.value() == original.value() }
 
+  // A limit has no value, but its threshold is kept in the same way, and never gains a digit.
+  claim if succeeds and original is :limit(before) and result.reading is :limit(after) {
+    after.threshold.place >= before.threshold.place
+      and (precision != :as_written or after == before)
+  }
+
   // A result that doesn't say it was rounded has the same value, digit for digit, and bounds.
   claim if succeeds and not result.is_rounded {
     result.reading.value() == original.value() and every candidate: Number {
