@@ -1,8 +1,8 @@
 // Checks that a rewrite keeps as many digits as were asked for, and widens no more than it must. A
 // rewrite that threw away too much would still contain the old bounds.
 
-import uncertainty { Measurement, Notation, Number, Precision, Reading, rewrite }
-import ./model { Built, Count, Figure, Model, Place }
+import uncertainty { Limit, Measurement, Notation, Number, Precision, Reading, Relation, rewrite }
+import ./model { Built, Count, Doubt, Drawn, Figure, Model, Place }
 
 // Lopsided notation rounds each side by itself.
 fn rounded(model: Model, precision: Precision, rounding: Round) -> Measurement {
@@ -98,4 +98,40 @@ test "each side is rounded outward, and only one margin goes any further than th
   }
 
   expect stretched <= 1
+}
+
+test "a limit has just the digits that were asked for, if it had them" (
+  threshold: Drawn,
+  relation: Relation,
+  count: Count,
+) {
+  original = Reading.limit(Limit { relation, threshold: threshold.figure().number() })
+  had = if threshold.coefficient == 0 { 0 } else { "{Int(threshold.coefficient).abs()}".size }
+  for precision in [Precision.value_digits(count), :margin_digits(count)] {
+    :limit(limit) = rewrite(original, :plus_minus, precision).reading else panic("it's a limit")
+    expect limit.threshold.significant_digits() == min(had, count)
+  }
+}
+
+test "a percentage is exact if a decimal can be, and otherwise covers its margin by under a digit" (
+  value: Drawn,
+  side: Drawn,
+) {
+  if value.coefficient == 0 { return }
+  doubt = Doubt { one: side.figure(), other: side.figure(), is_percent: false, label: none }
+  original = Model { value: value.figure(), doubts: [doubt], exponent: 0 }.reading()
+  result = rewrite(original, :percent)
+
+  // An i16 has at most 15 factors of 2 or 5.
+  can_end = i128(side.coefficient) * 1_000_000_000_000_000 % i128(value.coefficient) == 0
+  expect result.is_rounded == not can_end
+  if can_end { return }
+
+  // The two sides are the same number rounded each way, so they should be one last digit apart.
+  :measured(measurement) = result.reading else panic("it's a measurement")
+  margin = measurement.margins[0]
+  nearer = if side.coefficient > 0 { margin.lower } else { margin.upper }
+  digits = max("{Int(side.coefficient).abs()}".size, 2)
+  last_digit = Figure { coefficient: 1, place: nearer.place + nearer.significant_digits() - digits }
+  expect margin.upper.subtract(margin.lower).compare(last_digit.number()) == 0
 }
