@@ -39,6 +39,8 @@ fn main() {
 
 Units and digit separators are refused, so strip them first. So are `12.3 ± 0.4e3` and `1.23e-2(0.04)`, whose exponent may or may not be shared. A number may have 5,000 digits when written without an exponent, unless you pass another `max_digits`.
 
+**A label is never interpreted.** `5 ± 2 (ppm)` is `5 ± 2` with the label `ppm`, so strip a unit in parentheses too. A label with a power of ten, such as `(x10^3)`, is refused.
+
 - `reading.bounds()` gives the exact bounds, and `bounds.has(number)` tests a number against them. **Several margins add up as a worst case,** and not in quadrature. A limit is unbounded on one side, and a bare number is its own bounds.
 - A `Number` is `coefficient` × 10^`place`, and has `significant_digits()`, `compare`, `add` and `subtract`. `==` tells `1.20` from `1.2`, but not `1.234(5)` from `1.234 ± 0.005`.
 - To build a reading from your own data, use `parse_number`, `Margin.symmetric` and the records `Measurement`, `Margin` and `Limit`.
@@ -63,6 +65,7 @@ Units and digit separators are refused, so strip them first. So are `12.3 ± 0.4
 | `:particle_data_group` | Two of the smallest margin if it starts below 355, or else one | `1.2346 ± 0.0013` |
 
 - `rounding` is any of Stet's `Round` modes, and `:half_even` by default. It's for the value alone. Margins and limits always go outward, and a margin also covers the distance that the value moved, so it's often one unit more than ordinary rounding would give.
+- The last two rules are applied once more to the rounded margins, so `:particle_data_group` takes `± 0.351` past `± 0.36` to `± 0.4`.
 - `exponent` is `:automatic`, `:plain`, `:scientific` or `:engineering`.
 - The value never gains a digit, so `1.2 ± 0.05` in parentheses is `1.2(0.05)`, and `1.2e3` never becomes `1200`.
 - `:percent` fails with `PercentOfZero` if the value is zero, or rounds to zero, and has a margin to cover.
@@ -89,11 +92,11 @@ Where the proofs stop:
 - They don't limit time. `max_digits` only applies to parsing, so a reading that you build with places a billion apart needs a billion digits.
 
 ## What's only tested
-- That `parse` reads a text correctly or refuses it. Each spelling of a sign or a superscript has a test, and generated texts with every form of margin and exponent are compared digit for digit with a model in plain integers.
+- That `parse` reads a text correctly or refuses it. Each spelling of a sign or a superscript has a test, and generated texts with every form of margin and exponent are compared digit for digit with a model in plain integers. Other generated texts check that an exponent is refused where it could mean two things, or would be taken for a label.
 - That a result's `text` is in the chosen notation, and reads back as its `reading`. That's tried on those texts and on readings built by hand.
 - That the rules which count significant digits keep as many as were asked for, that margins end where the rule says, and that they're widened no more than they must be.
 - That a change to `:parentheses`, `:plus_minus` or `:lopsided` alone rounds nothing, and that `:percent` only fails on a value that is or rounds to zero.
 - That numbers at the furthest places that `Number.new` allows don't reach the deliberate panic. Parsing stays within 2^32 places of the point.
 
 ## What's checked at run time
-A `Margin` that you build has to have its sides in order, and a `Label` has to be one that can be read back. Either panics if it doesn't, so use `Label.of` on outside text.
+A `Margin` that you build has to have its sides in order, and a `Label` has to be one that can be read back. A count of `Digits` has to be at least 1. Each panics if it isn't so, so use `Label.of` and `Digits.of` on outside input.

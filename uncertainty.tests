@@ -143,6 +143,14 @@ test "a carry doesn't leave more digits than were asked for" {
   expect rewritten("1.200 ± 0.096", :plus_minus, :particle_data_group) == "≈ 1.20 ± 0.10"
 }
 
+test "a rule that counts a margin's digits is applied once more to the rounded margins" {
+  expect rewritten("1.000 ± 0.350", :plus_minus, :particle_data_group) == "≈ 1.00 ± 0.35"
+  expect rewritten("1.000 ± 0.351", :plus_minus, :particle_data_group) == "≈ 1.0 ± 0.4"
+  expect rewritten("1.000 ± 0.91", :plus_minus, :particle_data_group) == "≈ 1.0 ± 1.0"
+  expect rewritten("25.006 +0.135/+0.012", :plus_minus, :margin_digits(1)) == "≈ 25.0 +0.2/-0.0"
+  expect rewritten("25.006 +5.000/+0.012", :plus_minus, :margin_digits(1)) == "≈ 25.0 +5.1/-0.0"
+}
+
 test "the smallest margin sets the digits" {
   expect rewritten("5.000 ± 0.523 ± 0.031", :plus_minus, :margin_digits(1))
     == "≈ 5.00 ± 0.53 ± 0.04"

@@ -47,6 +47,7 @@ test "the exponent is the caller's choice" {
 
 test "no exponent style invents zeros" {
   expect written("1.2e3", :plus_minus, each(Exponent.all)) == "1.2e3"
+  expect written("1.5e-9 +2e-10/0", :plus_minus, :scientific) == "0.0000000015 +0.0000000002/-0"
   expect written("1.2e5", :plus_minus, :engineering) == "0.12e6"
   expect written("1234 ± 1e2 ± 1", :plus_minus, :plain) == "(1.234 ± 0.1 ± 0.001)e3"
 }
