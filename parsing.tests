@@ -310,6 +310,12 @@ test "an exponent that only percentages follow may still be shared, so it's refu
   expect read("100 ± 2e1 ± 5%") fails ParseError { problem: :ambiguous_exponent, offset: 8 }
 }
 
+test "an exponent on the last percentage is refused, since the percent sign may be a unit" {
+  text = each("1.2 ± 0.3e-3%", "1.2 ± 0.3e-3% ± 2%")
+  expect read(text) fails ParseError { problem: :ambiguous_exponent, offset: 10 }
+  expect read("1.2e0 ± 0.3e-3%") == read("1.2 ± 0.0003%")
+}
+
 test "a margin with a point may or may not share the exponent in front of it, so it's refused" {
   text = each("1.23e-2 (0.0004)", "1.23e-2(0.04)", "1.23e3(50.0)", "1.23×10³(2)(+5/-0.5)")
   expect read(text) fails ParseError { problem: :ambiguous_exponent, offset: 4 }
@@ -369,7 +375,8 @@ test "a power of ten isn't taken for a label, whatever stands around it" {
 }
 
 test "a label may have digits that aren't a power of ten" {
-  label = each("PM10", "run 10", "T100", "χ²", "E² term", "E=13 TeV", "E1-E2", "x0", "x1 error")
+  label =
+    each("PM10", "run 10", "T100", "χ²", "R0²", "E² term", "E=13 TeV", "E1-E2", "x0", "x1 error")
   expect "{read("1 ± 2 ({label})")}" == "1 ± 2 ({label})"
 }
 
