@@ -39,7 +39,7 @@ fn main() {
 
 Units and digit separators are refused, so strip them first. So are `12.3 ± 0.4e3` and `1.23e-2(0.04)`, whose exponent may or may not be shared. A number may have 5,000 digits when written without an exponent, unless you pass another `max_digits`.
 
-**A label is never interpreted.** `5 ± 2 (ppm)` is `5 ± 2` with the label `ppm`, so strip a unit in parentheses too. A label with a power of ten, such as `(x10^3)`, is refused.
+**A label is never interpreted.** `5 ± 2 (ppm)` is `5 ± 2` with the label `ppm`, so strip a unit in parentheses too. A label that looks like an exponent, such as `(x10^3)`, is refused, but `(times 1000)` is just a label.
 
 - `reading.bounds()` gives the exact bounds, and `bounds.has(number)` tests a number against them. **Several margins add up as a worst case,** and not in quadrature. A limit is unbounded on one side, and a bare number is its own bounds.
 - A `Number` is `coefficient` × 10^`place`, and has `significant_digits()`, `compare`, `add` and `subtract`. `==` tells `1.20` from `1.2`, but not `1.234(5)` from `1.234 ± 0.005`.
