@@ -5,6 +5,7 @@ import scan
 import unicode
 import ./number { Number }
 import ./reading { Label, Limit, Margin, Measurement, Reading, Relation }
+import ./unit as units { Power, Term, Unit }
 
 // Says what's wrong with a text, and at which byte.
 pub data ParseError { problem: Problem, offset: Size }
@@ -21,6 +22,10 @@ pub type Problem =
   | margin_on_limit
   | unexpected_text
   | too_many_digits(u32)
+  | unknown_unit
+  | bad_power
+  | ambiguous_slash
+  | ambiguous_min
 
 pub ParseError is Shown {
   fn text(self) -> Text {
@@ -37,6 +42,11 @@ pub ParseError is Shown {
       :margin_on_limit => "a limit can't have a margin"
       :unexpected_text => "unexpected text"
       :too_many_digits(limit) => "a number needs more than max_digits ({limit}) digits"
+      :unknown_unit => "expected a unit's symbol, such as mm, or one of the listed words"
+      :bad_power => "expected a power from -9 to 9, as in m^-2 or m⁻²"
+      :ambiguous_slash =>
+        "only one symbol may follow a unit's slash, so use powers, as in W·m⁻¹·K⁻¹"
+      :ambiguous_min => "write ≥5 mm if min is a limit, or 5 mm·min if it's minutes"
     }
 
     "at byte {@offset}: {message}"
@@ -50,6 +60,9 @@ const minus_signs: List<Text> = ["-", "−", "–"]
 const plus_minus_signs: List<Text> = ["±", "+/-", "+/−", "+-"]
 const times_signs: List<Text> = ["×", "x", "X", "*", "·", "⋅"]
 const superscript_digits: List<Char> = "⁰¹²³⁴⁵⁶⁷⁸⁹".char_list()
+
+// These have a meaning of their own next to a unit, so no symbol holds one.
+const symbol_stops: List<Char> = "()±+-−–×*·⋅/^⁺⁻".char_list() + superscript_digits
 
 // A spelling comes before any that it starts with.
 const relation_signs: List<(Text, Relation)> = [
@@ -66,6 +79,8 @@ const relation_signs: List<(Text, Relation)> = [
 type Parser {
   scanner: scan.Scanner,
   max_digits: u32,
+  // The caller's own symbols, or none if units aren't to be read.
+  words: [Text]? = none,
   // Whether a margin has been written outside parentheses.
   has_open_margin: Bool = false,
   // How many numbers have had an exponent of their own.
@@ -90,6 +105,13 @@ pub fn parse_number(text: Str, max_digits: u32) -> Number fails ParseError {
   number = parser.value().number
   parser.expect_end()
   number
+}
+
+pub fn parse_unit(text: Str, words: [Text]) -> Unit fails ParseError {
+  var parser = Parser { scanner: scan.new(text), max_digits: 0, words }
+  unit = parser.unit() else fail parser.error(:unknown_unit)
+  parser.expect_end()
+  unit
 }
 
 fn Parser.relation(edit self) -> Relation? {
@@ -293,13 +315,19 @@ fn Parser.exponent(edit self) -> Int? {
 
   start = @next_offset()
   is_negative = not @eat("⁺") and @eat("⁻")
+  written = @raised_digits()
+  @exponent_from(written, is_negative, start)
+}
+
+// Reads superscript digits, and returns them as plain ones.
+fn Parser.raised_digits(edit self) -> Text {
   var written = ""
   while @scanner.peek() is some(char) and superscript_digits.find(char) is some(digit) {
     written.add_int(digit)
     _ = @scanner.next()
   }
 
-  @exponent_from(written, is_negative, start)
+  written
 }
 
 fn Parser.plain_exponent(edit self) -> Int {
@@ -330,6 +358,85 @@ fn Parser.unsigned(edit self) -> Number {
 
   magnitude = Nat.parse_decimal(written, @max_digits) else fail @too_many_digits(start)
   @scaled(Number.new(magnitude.to_integer(), 0), -fraction.size, start)
+}
+
+// Reads a unit, if they were asked for and one comes next.
+fn Parser.unit(edit self) -> Unit? {
+  words = try @words
+  start = @next_offset()
+  if not @is_at_symbol() { return none }
+
+  var terms: List<Term> = [@term(words)]
+  var has_slash = false
+  var unread = @scanner.remaining()
+  while @joint() is some(joint) {
+    offset = @next_offset()
+    term = @term(words)
+    if joint == :space and term.base == :symbol(:minute) {
+      fail ParseError { problem: :ambiguous_min, offset }
+    }
+
+    // Some take the K of W/m·K to be above the line, and others below it.
+    if has_slash { fail ParseError { problem: :ambiguous_slash, offset } }
+    has_slash = joint == :slash
+    terms.push(if has_slash { Term { ..term, power: -term.power } } else { term })
+
+    // No symbol is empty, but this shows an importer's compiler that the loop ends.
+    if @scanner.remaining() >= unread { fail @error(:unexpected_text) }
+    unread = @scanner.remaining()
+  }
+
+  Unit.new(@scanner.text_since(start), terms)
+}
+
+type Joint = dot | slash | space
+
+// Reads what joins a symbol to the next. If no symbol follows, it doesn't even skip spaces.
+fn Parser.joint(edit self) -> Joint? {
+  var ahead = copy self
+  joint: Joint = if ahead.eat("·") { :dot } else if ahead.eat("/") { :slash } else { :space }
+  if ahead.next_offset() == @scanner.offset() or not ahead.is_at_symbol() { return none }
+  @scanner = ahead.scanner
+  joint
+}
+
+// Returns true if what comes next could only be a symbol, whether or not it's a known one.
+fn Parser.is_at_symbol(self) -> Bool {
+  var ahead = copy self
+  _ = ahead.next_offset()
+  first = ahead.scanner.peek() else return false
+  if first is '0'..='9' | '.' or not is_in_symbol(first) { return false }
+
+  // 5eV has a unit, and 5e-3 has an exponent even if the caller lists e.
+  if ahead.eat_any(times_signs) { return not ahead.eat("10") }
+  if not ahead.eat("e") and not ahead.eat("E") { return true }
+  _ = ahead.sign()
+  ahead.scanner.eat_while(digits).is_empty()
+}
+
+fn is_in_symbol(char: Char) -> Bool { not char.is_space() and not symbol_stops.has(char) }
+
+fn Parser.term(edit self, words: [Text]) -> Term {
+  unknown = @error(:unknown_unit)
+  term = units.look_up(@scanner.eat_chars_while(is_in_symbol), words) else fail unknown
+  Term { ..term, power: @power() }
+}
+
+// Reads the ^-2 or ⁻² that may come straight after a symbol.
+fn Parser.power(edit self) -> Power {
+  bad_power = @error(:bad_power)
+  var is_negative = false, written = ""
+  if @scanner.eat("^") {
+    is_negative = not @scanner.eat("+") and minus_signs.any(sign => @scanner.eat(sign))
+    written = @scanner.eat_while(digits)
+  } else {
+    is_negative = not @scanner.eat("⁺") and @scanner.eat("⁻")
+    written = @raised_digits()
+  }
+
+  if @scanner.offset() == bad_power.offset { return 1 }
+  size = Power.of(written.to_int() else fail bad_power) else fail bad_power
+  if is_negative { -size } else { size }
 }
 
 // Returns `number` times 10^exponent, unless that needs too many digits.

@@ -11,6 +11,7 @@ import ./parsing
 import ./precision as rules
 import ./reading
 import ./rewriting
+import ./unit
 import ./writing
 
 pub type Number = number.Number
@@ -22,6 +23,7 @@ pub type Limit = reading.Limit
 pub type Relation = reading.Relation
 pub type Bounds = reading.Bounds
 pub type Bound = reading.Bound
+pub type Unit = unit.Unit
 pub type ParseError = parsing.ParseError
 pub type Problem = parsing.Problem
 pub type Notation = writing.Notation
@@ -47,6 +49,13 @@ pub fn parse_number(text: Str, max_digits: u32 = default_max_digits) -> Number f
   claim never panics except ["deep recursion"]
 
   parsing.parse_number(text, max_digits)
+}
+
+// Reads a unit by itself, such as kN/m². `words` are further symbols to allow, such as NTU.
+pub fn parse_unit(text: Str, words: [Text] = []) -> Unit fails ParseError {
+  claim never panics except ["deep recursion"]
+
+  parsing.parse_unit(text, words)
 }
 
 // Writes a reading in a notation, with no more digits than `precision` allows. `rounding` is for
