@@ -89,8 +89,8 @@ type Parser {
   latest_exponent: Size? = none,
 }
 
-pub fn parse(text: Str, max_digits: u32) -> Reading fails ParseError {
-  var parser = Parser { scanner: scan.new(text), max_digits }
+pub fn parse(text: Str, max_digits: u32, words: [Text]? = none) -> Reading fails ParseError {
+  var parser = Parser { scanner: scan.new(text), max_digits, words }
   reading: Reading = match parser.relation() {
     some(relation) => :limit(parser.limit(relation))
     none => :measured(parser.measurement())
@@ -124,9 +124,10 @@ fn Parser.relation(edit self) -> Relation? {
 
 fn Parser.limit(edit self, relation: Relation) -> Limit {
   threshold = @value()
+  unit = @unit()
   start = @next_offset()
   if @margin(threshold) is not none { fail ParseError { problem: :margin_on_limit, offset: start } }
-  Limit { relation, threshold: threshold.number }
+  Limit { relation, threshold: threshold.number, unit }
 }
 
 fn Parser.measurement(edit self) -> Measurement {
@@ -157,8 +158,10 @@ fn Parser.measurement(edit self) -> Measurement {
     fail ParseError { problem: :ambiguous_exponent, offset }
   }
 
-  measurement = Measurement { value: value.number, margins }
-  if @own_exponents > 0 { measurement } else { @with_shared_exponent(measurement) }
+  var measurement = Measurement { value: value.number, margins }
+  if @own_exponents == 0 { measurement = @with_shared_exponent(measurement) }
+  measurement.unit = @unit()
+  measurement
 }
 
 // Reads the exponent that may follow a whole measurement, and applies it to all but percentages.
@@ -245,7 +248,7 @@ fn Parser.is_at_zero_and_slash(self) -> Bool {
 fn Parser.amount(edit self, setting: Setting) -> Amount {
   :in_parentheses(value) = setting else {
     number = @unsigned_with_exponent().number
-    return Amount { number, is_percent: @eat("%") }
+    return Amount { number, is_percent: @percent_sign() }
   }
 
   // The 5 of 1.234(5) counts the value's last digits, but the 1.2 of 12.3(1.2) means just 1.2.
@@ -262,6 +265,15 @@ fn Parser.amount(edit self, setting: Setting) -> Amount {
   }
 
   Amount { number, is_percent: false }
+}
+
+// Reads the sign that makes a margin a percentage, unless it starts a listed word such as %RH.
+fn Parser.percent_sign(edit self) -> Bool {
+  words = @words else return @eat("%")
+  _ = @next_offset()
+  var ahead = copy @scanner
+  symbol = ahead.eat_chars_while(is_in_symbol)
+  (symbol == "%" or units.look_up(symbol, words) is none) and @eat("%")
 }
 
 fn Parser.is_at_label(self) -> Bool {
@@ -308,6 +320,7 @@ fn Parser.unsigned_with_exponent(edit self) -> Written {
 
 // Reads e-5, × 10^-5 or × 10⁻⁵, if one comes next.
 fn Parser.exponent(edit self) -> Int? {
+  if @is_at_symbol() { return none }
   if @eat("e") or @eat("E") { return @plain_exponent() }
   if not @eat_any(times_signs) { return none }
   if not @eat("10") { fail @error(:expected_exponent) }
@@ -402,6 +415,7 @@ fn Parser.joint(edit self) -> Joint? {
 
 // Returns true if what comes next could only be a symbol, whether or not it's a known one.
 fn Parser.is_at_symbol(self) -> Bool {
+  if @words is none { return false }
   var ahead = copy self
   _ = ahead.next_offset()
   first = ahead.scanner.peek() else return false

@@ -2,17 +2,19 @@
 
 import unicode
 import ./number { Number, exact_share, shares_keep_order }
+import ./unit { Unit }
 import ./writing
 
 pub type Reading = measured(Measurement) | limit(Limit)
 
-// Prints every digit and label, and keeps each margin in its own form.
+// Prints every digit and label and the unit, and keeps each margin in its own form.
 pub Reading is Shown {
   fn text(self) -> Text { writing.write(self, :plus_minus, :automatic) }
 }
 
-// A value with any number of margins. With none, it's just a number as it was written.
-pub data Measurement { value: Number, margins: List<Margin> = [] }
+// A value with any number of margins. With none, it's just a number as it was written. The unit
+// covers the value, and each margin that isn't a percentage.
+pub data Measurement { value: Number, margins: List<Margin> = [], unit: Unit? = none }
 
 // One source of doubt, as signed offsets from the value: ± 0.4 runs from -0.4 to 0.4. Both offsets
 // may have the same sign, as in a drawing's 25 +0.035/+0.022. If `is_percent` is true, they're
@@ -24,7 +26,7 @@ pub data Margin { lower: Number, upper: Number, is_percent: Bool = false, label:
 pub type Label = Text where is_label(it)
 
 // Says only that the value is on one side of `threshold`.
-pub data Limit { relation: Relation, threshold: Number }
+pub data Limit { relation: Relation, threshold: Number, unit: Unit? = none }
 
 pub table Relation | symbol: Str | is_upper: Bool | is_inclusive: Bool {
   below            | "<"         | true           | false
@@ -229,6 +231,14 @@ pub fn Reading.value(self) -> Number? {
   if self is :measured(measurement) { measurement.value } else { none }
 }
 
+// Returns the unit of the reading's numbers and its bounds, if it has one.
+pub fn Reading.unit(self) -> Unit? {
+  match self {
+    :measured(measurement) => measurement.unit
+    :limit(limit) => limit.unit
+  }
+}
+
 // Returns the exact bounds. Several margins add up, and a limit is bounded on one side only.
 pub fn Reading.bounds(self) -> Bounds {
   claim never panics except [number.to_place, "deep recursion"]
@@ -242,7 +252,7 @@ pub fn Reading.bounds(self) -> Bounds {
         upper: Bound { value: span.upper, is_inclusive: true },
       }
     }
-    :limit(Limit { relation, threshold }) => {
+    :limit(Limit { relation, threshold, unit: _ }) => {
       bound = Bound { value: threshold, is_inclusive: relation.is_inclusive }
       if relation.is_upper {
         Bounds { lower: none, upper: bound }

@@ -131,11 +131,11 @@ fn Format.fit_at(self, original: Measurement, last_place: Int?) -> Measurement {
 
   center = Center { value, last_place }
   if not original.margins.is_empty() { return @fit_around(original, center) }
-  if value.compare(original.value) == 0 { return Measurement { value } }
+  if value.compare(original.value) == 0 { return Measurement { ..original, value } }
 
   // A bare number that has moved needs a margin, to reach back to where it was.
   zero = Margin.symmetric(original.value.zeroed())
-  @fit_around(Measurement { value: original.value, margins: [zero] }, center)
+  @fit_around(Measurement { ..original, margins: [zero] }, center)
 }
 
 // Each margin covers what it did before. The widest also makes up for the value having moved, since
@@ -167,7 +167,7 @@ fn Format.fit_around(self, original: Measurement, center: Center) -> Measurement
   }
 
   margins.insert(at, @fit_margin(original.margins[at], needed, center))
-  Measurement { value: center.value, margins }
+  Measurement { value: center.value, margins, unit: original.unit }
 }
 
 // Returns a margin like `original` that covers the offsets `needed`.

@@ -44,6 +44,18 @@ pub fn parse(text: Str, max_digits: u32 = default_max_digits) -> Reading fails P
   parsing.parse(text, max_digits)
 }
 
+// Reads a text as `parse` does, and also its unit, if it has one. `words` are further symbols to
+// allow, such as NTU.
+pub fn parse_with_units(
+  text: Str,
+  words: [Text] = [],
+  max_digits: u32 = default_max_digits,
+) -> Reading fails ParseError {
+  claim never panics except ["deep recursion"]
+
+  parsing.parse(text, max_digits, words)
+}
+
 // Reads a single number, such as 1.20, to build a reading from or to compare with its bounds.
 pub fn parse_number(text: Str, max_digits: u32 = default_max_digits) -> Number fails ParseError {
   claim never panics except ["deep recursion"]
@@ -51,7 +63,7 @@ pub fn parse_number(text: Str, max_digits: u32 = default_max_digits) -> Number f
   parsing.parse_number(text, max_digits)
 }
 
-// Reads a unit by itself, such as kN/m². `words` are further symbols to allow, such as NTU.
+// Reads a unit by itself, such as kN/m².
 pub fn parse_unit(text: Str, words: [Text] = []) -> Unit fails ParseError {
   claim never panics except ["deep recursion"]
 

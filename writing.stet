@@ -22,13 +22,15 @@ pub type Exponent = automatic | plain | scientific | engineering
 internal fn write(reading: Reading, notation: Notation, style: Exponent) -> Text {
   proved require if reading is :measured(measurement) { notation.can_hold(measurement) }
 
-  match reading {
+  figures = match reading {
     :measured(measurement) => write_measurement(measurement, notation, style)
     :limit(limit) => {
       exponent = choose_exponent([limit.threshold], style)
       "{limit.relation.symbol}{limit.threshold.mantissa(exponent)}{suffix(exponent)}"
     }
   }
+
+  if reading.unit() is some(unit) { "{figures} {unit}" } else { figures }
 }
 
 // Parentheses can't hold a percentage, or a margin that ends before the value does.
@@ -54,10 +56,12 @@ fn write_measurement(measurement: Measurement, notation: Notation, style: Expone
   }
 
   margins = measurement.margins.map(margin => in_the_open(margin, notation, exponent)).join("")
-  if exponent == 0 or absolute_margins.is_empty() {
-    "{value}{suffix(exponent)}{margins}"
-  } else {
+  if exponent != 0 and not absolute_margins.is_empty() {
     "({value}{margins}){suffix(exponent)}"
+  } else if measurement.unit is not none and not margins.is_empty() {
+    "({value}{suffix(exponent)}{margins})"
+  } else {
+    "{value}{suffix(exponent)}{margins}"
   }
 }
 

@@ -1,0 +1,151 @@
+// Reads and writes texts that have units.
+
+import uncertainty {
+  Exponent, Limit, Measurement, Notation, ParseError, Reading, Relation, parse, parse_unit,
+  parse_with_units, rewrite,
+}
+import ./model { Built, Rule }
+
+// Checks that `text` says what `figures` does, in `unit`.
+fn check_read(text: Str, figures: Str, unit: Str, words: [Text] = []) {
+  expect parse_with_units(text, words) == with_unit(parse(figures), unit, words)
+  expect parse(text) fails ParseError { .. }
+}
+
+fn with_unit(reading: Reading, spelling: Str, words: [Text]) -> Reading {
+  unit = parse_unit(spelling, words)
+  match reading {
+    :measured(measurement) => :measured(Measurement { ..measurement, unit })
+    :limit(limit) => :limit(Limit { ..limit, unit })
+  }
+}
+
+// Returns the new text, after "≈ " if it was rounded.
+fn rewritten(text: Str, notation: Notation = :plus_minus, words: [Text] = []) -> Text {
+  result = rewrite(parse_with_units(text, words), notation)
+  expect parse_with_units(result.text, words) == result.reading
+  if result.is_rounded { "≈ {result.text}" } else { result.text }
+}
+
+test "a unit at the end covers everything, with or without a space" {
+  figures = each(
+    "5",
+    "5.",
+    "5e3",
+    "5 × 10⁻³",
+    "<0.05",
+    "≥5e-2",
+    "12.3 ± 0.4",
+    "12.3(4)",
+    "25 +0.2/-0.1",
+    "25 +0.1/0",
+    "100 ± 5%",
+    "(1.23 ± 0.04)e-5",
+    "1.23(4)e-5",
+    "1.2e3 ± 4e1",
+    "125.11 ± 0.09 (stat) ± 0.06 (syst)",
+  )
+
+  unit = each("mm", "eV", "mg/L", "min", "m^3 kg^-1 s^-2", "°C")
+  check_read("{figures}{each("", " ", "\u{202f}")}{unit}", figures, unit)
+}
+
+test "a percent sign is the unit, unless it follows a margin in the open" {
+  figures = each("(12.3 ± 0.4)", "12.3(4)", "<5", "5", "12.3 ± 0.4 (stat)", "(12.3 ± 3.3%) ")
+  check_read("{figures}%", figures, "%")
+  expect "{parse_with_units("(12.3 ± 0.4)%").bounds()}" == "[11.9, 12.7]"
+  expect rewritten("(12.3 ± 0.4)%", :percent) == "≈ (12.3 ± 3.3%) %"
+
+  percentage = parse_with_units("12.3 ± 0.4%")
+  expect percentage.unit() is none
+  expect "{percentage.bounds()}" == "[12.2508, 12.3492]"
+}
+
+test "a percent sign that may be the margin's or the start of a unit is refused" {
+  unit = each("%/h", "%·h", "%²")
+  expect parse_with_units("12.3 ± 0.4 {unit}") fails ParseError { .. }
+  check_read("(12.3 ± 0.4) {unit}", "12.3 ± 0.4", unit)
+}
+
+test "a label stays a label" {
+  expect parse_with_units("5 ± 2 (mm)") == parse("5 ± 2 (mm)")
+  check_read("5 ± 2 (mm) kg", "5 ± 2 (mm)", "kg")
+}
+
+test "a word is refused unless the caller lists it" {
+  expect parse_with_units("4.1 ± 0.2 NTU") fails ParseError { problem: :unknown_unit, offset: 11 }
+  expect rewritten("4.1 ± 0.2 NTU", words: ["NTU"]) == "(4.1 ± 0.2) NTU"
+  check_read("45 ± 2%V", "45 ± 2", "%V", ["%V"])
+}
+
+test "a listed word doesn't hide an exponent" {
+  words: List<Text> = ["e", "E", "x", "e3", "x10"]
+  text = each("5e3", "5e-3", "5 E +3", "5 x 10^3", "5x10³", "(5 ± 1)e-3")
+  expect parse_with_units(text, words) == parse(text)
+  check_read("{text} e", text, "e", words)
+}
+
+test "a limit in words isn't taken for a measurement" {
+  expect parse_with_units("5 mm max") fails ParseError { problem: :unknown_unit, offset: 5 }
+  expect parse_with_units("5 mm min") fails ParseError { problem: :ambiguous_min, offset: 5 }
+}
+
+test "a unit doesn't settle whether an exponent is shared, or let a limit have a margin" {
+  expect parse_with_units("12.3 ± 0.4e3 mm") fails ParseError { problem: :ambiguous_exponent, .. }
+  expect parse_with_units(each("<5 mm ± 1", "<5 ± 1 mm")) fails ParseError {
+    problem: :margin_on_limit,
+    ..,
+  }
+}
+
+test "a unit anywhere else is refused" {
+  text = each(
+    "5 ± 1 mm (a)",
+    "5 ± 1 mm ± 2 mm",
+    "5 +2 mm/-1 mm",
+    "5(1) mm ± 2",
+    "(5 ± 1 mm)",
+    "5 (mm)",
+    "mm 5",
+    "5 mm × 10³",
+    "<5 mm e3",
+  )
+  expect parse_with_units(text) fails ParseError { .. }
+}
+
+test "the unit is written once, at the end, outside any margins" {
+  expect rewritten("100 ± 5%Ω", :percent) == "(100 ± 5%) Ω"
+  expect rewritten("4.7e3 ± 10% Ω", :percent) == "(4.7e3 ± 10%) Ω"
+  expect rewritten("12.3(4)um") == "(12.3 ± 0.4) um"
+  expect rewritten("12.3(4)mm", :lopsided) == "(12.3 +0.4/-0.4) mm"
+  expect rewritten("25.0 +0.2/-0.1 mm", :parentheses) == "25.0(+2/-1) mm"
+  expect rewritten("1.23(4)e-5 kg") == "(1.23 ± 0.04)e-5 kg"
+  expect rewritten("5eV") == "5 eV"
+  expect rewritten("<0.05mg/L") == "<0.05 mg/L"
+  expect "{parse_with_units("100 ± 5% Ω")}" == "(100 ± 5%) Ω"
+}
+
+test "a unit changes no number in a rewrite, and reads back" (
+  built: Built,
+  relation: Relation?,
+  notation: Notation,
+  rule: Rule,
+  style: Exponent,
+) {
+  original: Reading = match relation {
+    some(side) =>
+      :limit(Limit { relation: side, threshold: built.value.figure().number(built.exponent) })
+    none => built.model().reading()
+  }
+
+  plain = rewrite(original, notation, rule.precision(), exponent: style) catch _ { return }
+
+  // Each of these starts like something else that can follow a number.
+  words: List<Text> = ["e", "E", "x", "%RH"]
+  for unit in ["eV", "%", "%/h", "% h", "min", "e", "E^-1", "x²", "e e", "%RH"] {
+    result = rewrite(with_unit(original, unit, words), notation, rule.precision(), exponent: style)
+    expect result.reading == with_unit(plain.reading, unit, words)
+    expect result.is_rounded == plain.is_rounded
+    expect parse_with_units(result.text, words) == result.reading
+  }
+}
