@@ -26,6 +26,9 @@ pub type Problem =
   | bad_power
   | ambiguous_slash
   | ambiguous_min
+  | ambiguous_percent
+  | mixed_units
+  | different_margin_unit
 
 pub ParseError is Shown {
   fn text(self) -> Text {
@@ -47,6 +50,10 @@ pub ParseError is Shown {
       :ambiguous_slash =>
         "only one symbol may follow a unit's slash, so use powers, as in W·m⁻¹·K⁻¹"
       :ambiguous_min => "write ≥5 mm if min is a limit, or 5 mm·min if it's minutes"
+      :ambiguous_percent =>
+        "write (12.3 ± 0.4) % if this sign is the unit, or (12.3 ± 0.4%) % if it isn't"
+      :mixed_units => "every margin that isn't a percentage must have a unit, or none"
+      :different_margin_unit => "a margin's unit may only differ from the value's in its prefixes"
     }
 
     "at byte {@offset}: {message}"
@@ -87,6 +94,12 @@ type Parser {
   own_exponents: Size = 0,
   // Where the exponent of the latest number starts, if it has one.
   latest_exponent: Size? = none,
+  // Whether a unit came straight after the value.
+  has_value_unit: Bool = false,
+  // Whether margins end in a unit too. The first that isn't a percentage decides.
+  has_margin_units: Bool? = none,
+  // Where the text after the latest unit starts.
+  after_unit: Size? = none,
 }
 
 pub fn parse(text: Str, max_digits: u32, words: [Text]? = none) -> Reading fails ParseError {
@@ -133,10 +146,13 @@ fn Parser.limit(edit self, relation: Relation) -> Limit {
 fn Parser.measurement(edit self) -> Measurement {
   is_grouped = @eat("(")
   value = @value()
+  value_unit = @unit()
+  @has_value_unit = value_unit is not none
   var margins = List<Margin>()
   var final_exponent: Size? = none
   var unread = @scanner.remaining()
-  while @margin(value) is some(margin) {
+  while @margin(value) is some(written) {
+    margin = if value_unit is some(unit) { @in_value_unit(written, unit) } else { written }
     margins.push(Margin { ..margin, label: @label() })
 
     // No percentage takes a shared exponent, so one that only percentages follow is still final.
@@ -160,21 +176,48 @@ fn Parser.measurement(edit self) -> Measurement {
 
   var measurement = Measurement { value: value.number, margins }
   if @own_exponents == 0 { measurement = @with_shared_exponent(measurement) }
-  measurement.unit = @unit()
+  measurement.unit = value_unit else @unit()
   measurement
+}
+
+// Reads the unit that a margin may end in, and converts the margin to the value's.
+fn Parser.in_value_unit(edit self, margin: Margin, value_unit: Unit) -> Margin {
+  if margin.is_percent {
+    if value_unit.is_percent() { fail @error(:ambiguous_percent) }
+    return margin
+  }
+
+  // Digits in parentheses count the value's own, so they can't be in another unit.
+  start = @next_offset()
+  own_unit = if @has_open_margin { @unit() } else { none }
+  has_unit = own_unit is not none
+  if @has_margin_units is some(expected) and has_unit != expected {
+    fail ParseError { problem: :mixed_units, offset: start }
+  }
+
+  @has_margin_units = has_unit
+  unit = own_unit else return margin
+  exponent = unit.prefix_exponent_to(value_unit)
+    else fail ParseError { problem: :different_margin_unit, offset: start }
+
+  @scaled_margin(margin, exponent, start)
 }
 
 // Reads the exponent that may follow a whole measurement, and applies it to all but percentages.
 fn Parser.with_shared_exponent(edit self, measurement: Measurement) -> Measurement {
   start = @next_offset()
-  exponent = @exponent() else return measurement
-  margins = measurement.margins.map(margin => {
-    if margin.is_percent { return margin }
-    lower = @scaled(margin.lower, exponent, start)
-    Margin { ..margin, lower, upper: @scaled(margin.upper, exponent, start) }
-  })
 
+  // In 5 mm ± 1 mm × 10³, it might belong to the last number alone.
+  if @after_unit == start { return measurement }
+  exponent = @exponent() else return measurement
+  margins = measurement.margins.map(margin => @scaled_margin(margin, exponent, start))
   Measurement { value: @scaled(measurement.value, exponent, start), margins }
+}
+
+fn Parser.scaled_margin(self, margin: Margin, exponent: Int, start: Size) -> Margin {
+  if margin.is_percent { return margin }
+  lower = @scaled(margin.lower, exponent, start)
+  Margin { ..margin, lower, upper: @scaled(margin.upper, exponent, start) }
 }
 
 // A number, and the exponent that it was written with and already includes.
@@ -267,13 +310,20 @@ fn Parser.amount(edit self, setting: Setting) -> Amount {
   Amount { number, is_percent: false }
 }
 
-// Reads the sign that makes a margin a percentage, unless it starts a listed word such as %RH.
+// Reads the sign that makes a margin a percentage, unless it starts a listed word such as %RH, or
+// the margin's own unit in 5 %/h ± 1 %/h.
 fn Parser.percent_sign(edit self) -> Bool {
   words = @words else return @eat("%")
   _ = @next_offset()
-  var ahead = copy @scanner
-  symbol = ahead.eat_chars_while(is_in_symbol)
-  (symbol == "%" or units.look_up(symbol, words) is none) and @eat("%")
+  var ahead = copy self
+  symbol = ahead.scanner.eat_chars_while(is_in_symbol)
+  starts_unit = if symbol == "%" {
+    @has_value_unit and (ahead.joint() is not none or ahead.power() != 1)
+  } else {
+    units.look_up(symbol, words) is not none
+  }
+
+  not starts_unit and @eat("%")
 }
 
 fn Parser.is_at_label(self) -> Bool {
@@ -399,7 +449,9 @@ fn Parser.unit(edit self) -> Unit? {
     unread = @scanner.remaining()
   }
 
-  Unit.new(@scanner.text_since(start), terms)
+  unit = Unit.new(@scanner.text_since(start), terms)
+  @after_unit = @next_offset()
+  unit
 }
 
 type Joint = dot | slash | space

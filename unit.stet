@@ -13,6 +13,22 @@ internal fn Unit.new(take spelling: Text, take terms: List<Term>) -> Unit {
   Unit { spelling, terms }
 }
 
+internal fn Unit.is_percent(self) -> Bool { @terms == [Term { base: :symbol(:percent) }] }
+
+// Returns the power of ten that takes a number from this unit to `target`, or none if they differ
+// in more than their prefixes.
+internal fn Unit.prefix_exponent_to(self, target: Unit) -> Int? {
+  if @terms.size != target.terms.size { return none }
+  var exponent = 0
+  for at, term in @terms {
+    other = target.terms[at]
+    if term.base != other.base or term.power != other.power { return none }
+    exponent += (term.prefix - other.prefix) * term.power
+  }
+
+  exponent
+}
+
 // One symbol of a unit. The power covers the prefix too, and is negated after a slash.
 internal data Term { prefix: Prefix = 0, base: Base, power: Power = 1 }
 

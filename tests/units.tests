@@ -113,6 +113,91 @@ test "a unit anywhere else is refused" {
   expect parse_with_units(text) fails ParseError { .. }
 }
 
+test "a unit after the value covers margins that have none" {
+  check_read("25 mm +0.2/-0.1", "25 +0.2/-0.1", "mm")
+  check_read("25mm-0.1+0.2", "25 +0.2/-0.1", "mm")
+  check_read("25 mm 0/-0.1", "25 0/-0.1", "mm")
+  check_read("100 Ω ± 5%", "100 ± 5%", "Ω")
+  check_read("12.3% ± 0.4", "12.3 ± 0.4", "%")
+  check_read("12.3 m s^-2 (4)(a) ± 1", "12.3(4)(a) ± 1", "m s^-2")
+}
+
+test "a margin's own unit is converted exactly" {
+  mass = "100.02147 g ± 0.35 mg"
+  check_read(mass, "100.02147 ± 0.00035", "g")
+  expect "{parse_with_units(mass).bounds()}" == "[100.02112, 100.02182]"
+  expect rewritten(mass, :parentheses) == "100.02147(35) g"
+
+  check_read("25 mm +20/-10 µm", "25 +0.020/-0.010", "mm")
+  check_read("9 V ± 2 mV (a) ± 1% (b) ± 3 V", "9 ± 0.002 (a) ± 1% (b) ± 3", "V")
+  check_read("5 m² ± 2 cm^2", "5 ± 0.0002", "m²")
+  check_read("5 m/s ± 2 mm·s⁻¹", "5 ± 0.002", "m/s")
+  check_read("5 mg/L ± 2 µg/dL", "5 ± 0.02", "mg/L")
+  check_read("5eV±2meV", "5 ± 0.002", "eV")
+}
+
+test "a margin's unit may only differ in its prefixes" {
+  text = each(
+    "1 in ± 0.1 mm",
+    "10 V ± 2 ppm",
+    "1 L ± 2 cm³",
+    "1 m² ± 2 mm",
+    "1 m/s ± 2 mm",
+    "1 m ± 2 m/s",
+    "1 h ± 2 min",
+  )
+  expect parse_with_units(text) fails ParseError { problem: :different_margin_unit, .. }
+}
+
+test "every margin that isn't a percentage has a unit, or none does" {
+  text = each("1.2 g ± 0.3 ± 4 mg", "1.2 g ± 3 mg ± 4", "1.2 g ± 3 mg ± 1% ± 4", "1.2 g (3) ± 4 mg")
+  expect parse_with_units(text) fails ParseError { problem: :mixed_units, .. }
+}
+
+test "a unit can't be both after the value and at the end" {
+  text =
+    each("(5 mm ± 1) mm", "5 mm ± 1% mm", "5 mm ± 1 (a) mm", "5.0 mm (1) µm", "5 mm ± 1 mm (a) s")
+  expect parse_with_units(text) fails ParseError { .. }
+}
+
+test "a percentage of a value in percent could mean either" {
+  text = each("12.3% ± 0.4%", "12.3 % +0.2/-0.1 %", "(12.3% ± 1 ± 0.4% (a))", "12.3%¹ ± 0.4%")
+  expect parse_with_units(text) fails ParseError { problem: :ambiguous_percent, .. }
+
+  unit = each("%/h", "% h", "%²")
+  check_read("12.3 {unit} ± 0.4 {unit}", "12.3 ± 0.4", unit)
+  check_read("12.3 {unit} +0.4%/-0.1%", "12.3 +0.4%/-0.1%", unit)
+}
+
+test "an exponent is shared as it is without a unit, but can't come straight after one" {
+  check_read("(5 m ± 2 mm)e3", "(5 ± 0.002)e3", "m")
+  check_read("4.7 Ω ± 10% × 10³", "4.7e3 ± 10%", "Ω")
+  check_read("1.2e0 g ± 3e-1 mg", "1.2 ± 0.0003", "g")
+  expect parse_with_units("1.2 g ± 3e-4 g") fails ParseError { problem: :ambiguous_exponent, .. }
+  text = each("5 mm ± 1 mm × 10³", "5 mm·10³", "5 mm e3")
+  expect parse_with_units(text) fails ParseError { problem: :unexpected_text, .. }
+}
+
+test "each refusal of a unit says where and why" {
+  (text, message) = each(
+    ("5 mm max", "at byte 5: expected a unit's symbol, such as mm, or one of the listed words"),
+    ("5 m^10", "at byte 3: expected a power from -9 to 9, as in m^-2 or m⁻²"),
+    (
+      "5 W/m K",
+      "at byte 6: only one symbol may follow a unit's slash, so use powers, as in W·m⁻¹·K⁻¹",
+    ),
+    ("5 mm min", "at byte 5: write ≥5 mm if min is a limit, or 5 mm·min if it's minutes"),
+    (
+      "5% +-1%",
+      "at byte 7: write (12.3 ± 0.4) % if this sign is the unit, or (12.3 ± 0.4%) % if it isn't",
+    ),
+    ("5 g +-1 +-2 g", "at byte 12: every margin that isn't a percentage must have a unit, or none"),
+    ("5 g +-1 lb", "at byte 8: a margin's unit may only differ from the value's in its prefixes"),
+  )
+
+  expect ("{parse_with_units(text)}" catch e { "{e}" }) == message
+}
+
 test "the unit is written once, at the end, outside any margins" {
   expect rewritten("100 ± 5%Ω", :percent) == "(100 ± 5%) Ω"
   expect rewritten("4.7e3 ± 10% Ω", :percent) == "(4.7e3 ± 10%) Ω"
@@ -148,4 +233,47 @@ test "a unit changes no number in a rewrite, and reads back" (
     expect result.is_rounded == plain.is_rounded
     expect parse_with_units(result.text, words) == result.reading
   }
+}
+
+table Token | spelling: Str {
+  one       | "1"
+  space     | " "
+  open      | "("
+  close     | ")"
+  minus     | "-"
+  slash     | "/"
+  dot       | "·"
+  power     | "^2"
+  symmetric | " ± 2"
+  lopsided  | "+2/-1"
+  digits    | "(3)"
+  percent   | "%"
+  label     | "(a)"
+  exponent  | "e-2"
+  limit     | "<"
+  energy    | "eV"
+  prefixed  | " meV"
+}
+
+test "any jumble with units is refused, or keeps its unit and reads back" (
+  before: Token?,
+  tokens: List<Token>,
+) {
+  var text = "{before?.spelling else ""}7"
+  for token in tokens.first_items(12) {
+    for last in Token.all { check_jumble(text + last.spelling) }
+    text.add(token.spelling)
+  }
+}
+
+fn check_jumble(text: Str) {
+  plain: Reading? = parse(text) catch _ { none }
+  reading = parse_with_units(text) catch _ {
+    expect plain is none
+    return
+  }
+
+  expect plain == if reading.unit() is none { some(reading) } else { none }
+  expect "{reading}".contains("eV") == text.contains("eV")
+  for notation in Notation.all { _ = rewritten(text, notation) }
 }
