@@ -91,6 +91,11 @@ internal fn Number.shifted(self, exponent: Int) -> Number? {
   Number { coefficient: @coefficient, place: try Place.of(try @place.checked_add(exponent)) }
 }
 
+// The same as `shifted`, for an exponent that comes from a unit.
+internal fn Number.with_point_moved(self, exponent: Int) -> Number {
+  Number { coefficient: @coefficient, place: to_place(@place + exponent) }
+}
+
 pub fn Number.negated(self) -> Number {
   claim result.exact() == -@exact() and result.place == @place
 

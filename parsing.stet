@@ -442,7 +442,7 @@ fn Parser.unit(edit self) -> Unit? {
     // Some take the K of W/m·K to be above the line, and others below it.
     if has_slash { fail ParseError { problem: :ambiguous_slash, offset } }
     has_slash = joint == :slash
-    terms.push(if has_slash { Term { ..term, power: -term.power } } else { term })
+    terms.push(if has_slash { term.inverse() } else { term })
 
     // No symbol is empty, but this shows an importer's compiler that the loop ends.
     if @scanner.remaining() >= unread { fail @error(:unexpected_text) }

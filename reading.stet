@@ -239,6 +239,28 @@ pub fn Reading.unit(self) -> Unit? {
   }
 }
 
+// Returns the same digits times 10^exponent, in `unit`. Percentages stay as they are.
+internal fn Reading.with_point_moved(self, exponent: Int, unit: Unit) -> Reading {
+  match self {
+    :measured(measurement) => :measured(Measurement {
+      value: measurement.value.with_point_moved(exponent),
+      margins: measurement.margins.map(margin => margin.with_point_moved(exponent)),
+      unit,
+    })
+    :limit(limit) =>
+      :limit(Limit { ..limit, threshold: limit.threshold.with_point_moved(exponent), unit })
+  }
+}
+
+fn Margin.with_point_moved(self, exponent: Int) -> Margin {
+  if @is_percent { return self }
+  Margin {
+    ..self,
+    lower: @lower.with_point_moved(exponent),
+    upper: @upper.with_point_moved(exponent),
+  }
+}
+
 // Returns the exact bounds. Several margins add up, and a limit is bounded on one side only.
 pub fn Reading.bounds(self) -> Bounds {
   claim never panics except [number.to_place, "deep recursion"]

@@ -1,8 +1,9 @@
-// Fits a reading to a notation and a precision, without ever narrowing its bounds.
+// Fits a reading to a notation, a precision and a unit, without ever narrowing its bounds.
 
 import ./number { Number, exact_share, shares_keep_order, shares_keep_strict_order }
 import ./precision { Precision }
 import ./reading { Limit, Margin, Measurement, Reading, Span }
+import ./unit { Unit }
 import ./writing { Exponent, Notation }
 
 pub data Rewritten {
@@ -18,6 +19,19 @@ pub data PercentOfZero {}
 
 pub PercentOfZero is Shown {
   fn text(self) -> Text { "a margin can't be written as a percentage of zero" }
+}
+
+// Why a reading can't be converted to the unit that was asked for.
+pub type ConversionError = no_unit | different_dimensions | no_last_place
+
+pub ConversionError is Shown {
+  fn text(self) -> Text {
+    match self {
+      :no_unit => "the reading has no unit to convert from"
+      :different_dimensions => "the two units have different dimensions"
+      :no_last_place => "the factor isn't a power of ten, so the precision has to fix a last place, as :decimals does"
+    }
+  }
 }
 
 internal data Format {
@@ -73,6 +87,13 @@ internal fn rewrite(original: Reading, format: Format) -> Rewritten {
   }
 
   Rewritten { text: writing.write(reading, format.notation, format.exponent), reading, is_rounded }
+}
+
+internal fn convert(original: Reading, target: Unit, format: Format) -> Rewritten {
+  unit = original.unit() else fail ConversionError.no_unit
+  factor = unit.factor_to(target) else fail ConversionError.different_dimensions
+  if not factor.ratio.is_one() { fail ConversionError.no_last_place }
+  rewrite(original.with_point_moved(factor.exponent, target), format)
 }
 
 fn Format.fit_measurement(self, original: Measurement) -> Measurement {

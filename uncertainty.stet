@@ -32,6 +32,7 @@ pub type Precision = rules.Precision
 pub type Digits = rules.Digits
 pub type Rewritten = rewriting.Rewritten
 pub type PercentOfZero = rewriting.PercentOfZero
+pub type ConversionError = rewriting.ConversionError
 
 // Far more digits than any measurement has, and few enough that arithmetic on them is quick.
 pub const default_max_digits = 5_000
@@ -72,14 +73,16 @@ pub fn parse_unit(text: Str, words: [Text] = []) -> Unit fails ParseError {
 
 // Writes a reading in a notation, with no more digits than `precision` allows. `rounding` is for
 // the value alone. Margins and limits always go outward, so the new bounds contain the old ones. A
-// limit stays a limit in every notation. Only `:percent` can fail.
+// limit stays a limit in every notation. With a `target`, the reading is converted to that unit.
+// Without one, only `:percent` can fail.
 pub fn rewrite(
   original: Reading,
   notation: Notation,
   precision: Precision = :as_written,
   rounding: Round = :half_even,
   exponent: Exponent = :automatic,
-) -> Rewritten fails PercentOfZero {
+  target: Unit? = none,
+) -> Rewritten fails PercentOfZero | ConversionError {
   claim never panics except [number.to_place, "deep recursion"]
   claim if fails { notation == :percent }
 
@@ -149,5 +152,9 @@ pub fn rewrite(
     }
   }
 
-  rewriting.rewrite(original, rewriting.Format { notation, precision, rounding, exponent })
+  format = rewriting.Format { notation, precision, rounding, exponent }
+  match target {
+    some(new_unit) => rewriting.convert(original, new_unit, format)
+    none => rewriting.rewrite(original, format)
+  }
 }

@@ -1,4 +1,7 @@
-// Units, and the symbols that they're made of.
+// Units, the symbols that they're made of, and the factors between them.
+
+import big { Integer }
+import ./factor { Factor }
 
 // A unit such as kN/m², which prints as it was spelled. `==` tells µm from um.
 pub type Unit { spelling: Text, terms: List<Term> }
@@ -29,8 +32,51 @@ internal fn Unit.prefix_exponent_to(self, target: Unit) -> Int? {
   exponent
 }
 
+// Returns what a number in this unit is multiplied by to be in `target`, or none if their
+// dimensions differ.
+internal fn Unit.factor_to(self, target: Unit) -> Factor? {
+  quotient = @terms + target.terms.map(term => term.inverse())
+  if not is_dimensionless(quotient) { return none }
+
+  var numerator = Integer.from_int(1), denominator = Integer.from_int(1)
+  for symbol in Symbol.all {
+    power = net_power(quotient, :symbol(symbol))
+    size = Integer.from_int(symbol.size).pow(power.abs())
+    if power > 0 { numerator = numerator.mul(size) } else { denominator = denominator.mul(size) }
+  }
+
+  Factor.new(numerator, denominator, quotient.sum(term => term.exponent()))
+}
+
+fn is_dimensionless(terms: [Term]) -> Bool {
+  for dimension in 0..6 {
+    if terms.sum(term => term.si_power(dimension)) != 0 { return false }
+  }
+
+  Set.of(terms.map(term => term.base))
+    .all(base => base is :symbol(_) or net_power(terms, base) == 0)
+}
+
+fn net_power(terms: [Term], base: Base) -> Int {
+  terms.sum(term => if term.base == base { term.power } else { 0 })
+}
+
 // One symbol of a unit. The power covers the prefix too, and is negated after a slash.
 internal data Term { prefix: Prefix = 0, base: Base, power: Power = 1 }
+
+internal fn Term.inverse(self) -> Term { Term { ..self, power: -@power } }
+
+// Returns the power of ten in the term's size.
+fn Term.exponent(self) -> Int {
+  place = if @base is :symbol(symbol) { Int(symbol.place) } else { 0 }
+  (@prefix + place) * @power
+}
+
+fn Term.si_power(self, dimension: Size) -> Int {
+  require dimension < 6
+
+  if @base is :symbol(symbol) { Int(symbol.si[dimension]) * @power } else { 0 }
+}
 
 // The power of ten that a prefix stands for.
 internal type Prefix = Int where -15 <= it <= 12
@@ -40,32 +86,34 @@ internal type Power = Int where -9 <= it <= 9
 // A word converts to nothing but itself.
 internal type Base = symbol(Symbol) | word(Text)
 
-internal table Symbol | spelling: Str | takes_prefix: Bool {
-  meter               | "m"           | true
-  gram                | "g"           | true
-  second              | "s"           | true
-  ampere              | "A"           | true
-  kelvin              | "K"           | true
-  mole                | "mol"         | true
-  hertz               | "Hz"          | true
-  newton              | "N"           | true
-  pascal              | "Pa"          | true
-  joule               | "J"           | true
-  watt                | "W"           | true
-  volt                | "V"           | true
-  ohm                 | "Ω"           | true
-  farad               | "F"           | true
-  liter               | "L"           | true
-  electronvolt        | "eV"          | true
-  bar                 | "bar"         | true
-  inch                | "in"          | false
-  foot                | "ft"          | false
-  pound               | "lb"          | false
-  minute              | "min"         | false
-  hour                | "h"           | false
-  percent             | "%"           | false
-  ppm                 | "ppm"         | false
-  ppb                 | "ppb"         | false
+// A symbol's exact size in SI units is `size` × 10^`place`. `si` is its powers of m, kg, s, A, K
+// and mol.
+internal table Symbol | spelling: Str | takes_prefix: Bool | size: Int     | place: i8 | si: [i8; 6] {
+  meter               | "m"           | true               | 1             | 0         | [1, 0, 0, 0, 0, 0]
+  gram                | "g"           | true               | 1             | -3        | [0, 1, 0, 0, 0, 0]
+  second              | "s"           | true               | 1             | 0         | [0, 0, 1, 0, 0, 0]
+  ampere              | "A"           | true               | 1             | 0         | [0, 0, 0, 1, 0, 0]
+  kelvin              | "K"           | true               | 1             | 0         | [0, 0, 0, 0, 1, 0]
+  mole                | "mol"         | true               | 1             | 0         | [0, 0, 0, 0, 0, 1]
+  hertz               | "Hz"          | true               | 1             | 0         | [0, 0, -1, 0, 0, 0]
+  newton              | "N"           | true               | 1             | 0         | [1, 1, -2, 0, 0, 0]
+  pascal              | "Pa"          | true               | 1             | 0         | [-1, 1, -2, 0, 0, 0]
+  joule               | "J"           | true               | 1             | 0         | [2, 1, -2, 0, 0, 0]
+  watt                | "W"           | true               | 1             | 0         | [2, 1, -3, 0, 0, 0]
+  volt                | "V"           | true               | 1             | 0         | [2, 1, -3, -1, 0, 0]
+  ohm                 | "Ω"           | true               | 1             | 0         | [2, 1, -3, -2, 0, 0]
+  farad               | "F"           | true               | 1             | 0         | [-2, -1, 4, 2, 0, 0]
+  liter               | "L"           | true               | 1             | -3        | [3, 0, 0, 0, 0, 0]
+  electronvolt        | "eV"          | true               | 1_602_176_634 | -28       | [2, 1, -2, 0, 0, 0]
+  bar                 | "bar"         | true               | 1             | 5         | [-1, 1, -2, 0, 0, 0]
+  inch                | "in"          | false              | 254           | -4        | [1, 0, 0, 0, 0, 0]
+  foot                | "ft"          | false              | 3_048         | -4        | [1, 0, 0, 0, 0, 0]
+  pound               | "lb"          | false              | 45_359_237    | -8        | [0, 1, 0, 0, 0, 0]
+  minute              | "min"         | false              | 60            | 0         | [0, 0, 1, 0, 0, 0]
+  hour                | "h"           | false              | 3_600         | 0         | [0, 0, 1, 0, 0, 0]
+  percent             | "%"           | false              | 1             | -2        | [0, 0, 0, 0, 0, 0]
+  ppm                 | "ppm"         | false              | 1             | -6        | [0, 0, 0, 0, 0, 0]
+  ppb                 | "ppb"         | false              | 1             | -9        | [0, 0, 0, 0, 0, 0]
 }
 
 // The escapes are the micro sign and the Greek letter mu.
