@@ -6,22 +6,51 @@ import ./number { Number }
 // The number `ratio` × 10^`exponent`. If that's a power of ten, the ratio is 1/1.
 pub type Factor { pub readonly exponent: Int, pub readonly ratio: Ratio }
 
-pub type Ratio { numerator: Integer, denominator: Integer }
-
-internal fn Factor.one() -> Factor { Factor.power_of_ten(0) }
-
-fn Factor.power_of_ten(exponent: Int) -> Factor {
-  one = Integer.from_int(1)
-  Factor { exponent, ratio: Ratio { numerator: one, denominator: one } }
-}
-
 internal fn Factor.new(numerator: Integer, denominator: Integer, exponent: Int) -> Factor {
+  proved require numerator.value() > 0 and denominator.value() > 0
+
   // Sizes may cancel, as in min² over h·ms, and leave only a power of ten.
   top = Number.new(numerator, 0)
   bottom = Number.new(denominator, 0)
   gap = top.significant_digits() - bottom.significant_digits()
-  if bottom.with_point_moved(gap).compare(top) == 0 { return Factor.power_of_ten(exponent + gap) }
+  if bottom.with_point_moved(gap).compare(top) == 0 {
+    return Factor { exponent: exponent + gap, ratio: Ratio.one() }
+  }
+
   Factor { exponent, ratio: Ratio { numerator, denominator } }
 }
 
+// A number times a ratio may never end. So sums and comparisons are made in a common unit, with old
+// numbers times the numerator and new ones times the denominator. Only rounding divides.
+pub type Ratio { pub readonly numerator: Integer, pub readonly denominator: Integer }
+  claim @numerator.value() > 0 and @denominator.value() > 0
+
+internal fn Ratio.one() -> Ratio {
+  Ratio { numerator: Integer.from_int(1), denominator: Integer.from_int(1) }
+}
+
 internal fn Ratio.is_one(self) -> Bool { @numerator.to_int() == 1 and @denominator.to_int() == 1 }
+
+// Rounds at `place`. Unless the ratio is one, the number is taken to have endless digits, so it may
+// gain some.
+internal fn Ratio.common_to_new(self, number: Number, place: Int, rounding: Round) -> Number {
+  if @is_one() {
+    number.rounded(place, rounding)
+  } else {
+    number.divided(@denominator, place, rounding)
+  }
+}
+
+internal fn Ratio.old_to_new(self, number: Number, place: Int, rounding: Round) -> Number {
+  @common_to_new(number.times(@numerator), place, rounding)
+}
+
+// Returns at least three of the converted number's first digits, which is all that a precision rule
+// looks at.
+internal fn Ratio.first_digits(self, number: Number) -> Number {
+  @old_to_new(number, number.place - @denominator.magnitude.decimal().size - 2, :down)
+}
+
+internal fn Ratio.is_exact(self, before: Number, after: Number) -> Bool {
+  before.times(@numerator).compare(after.times(@denominator)) == 0
+}

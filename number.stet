@@ -268,6 +268,21 @@ internal fn Number.rounded(self, place: Int, rounding: Round) -> Number {
   Number { coefficient, place: last }
 }
 
+internal fn Number.times(self, count: Integer) -> Number {
+  Number { coefficient: @coefficient.mul(count), place: @place }
+}
+
+// Returns the quotient, rounded once. It ends at `place`, wherever this number does.
+internal fn Number.divided(self, divisor: Integer, place: Int, rounding: Round) -> Number {
+  proved require divisor.value() > 0
+
+  last = to_place(place)
+  dividend = @padded(last)
+  step = divisor.mul(power_of_ten(last - dividend.place))
+  coefficient = dividend.coefficient.div_rounded(step, rounding) else never
+  Number { coefficient, place: last }
+}
+
 // Drops zeros from the end, but none from `place` or above.
 internal fn Number.trimmed(self, place: Int) -> Number {
   claim result.exact() == @exact()

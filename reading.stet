@@ -1,5 +1,6 @@
 // What a reading says, whichever notation it was written in.
 
+import big { Integer }
 import unicode
 import ./number { Number, exact_share, shares_keep_order }
 import ./unit { Unit }
@@ -42,6 +43,10 @@ pub data Bound { value: Number, is_inclusive: Bool }
 
 // Two exact numbers, with everything in between.
 internal data Span { lower: Number, upper: Number }
+
+internal fn Span.times(self, count: Integer) -> Span {
+  Span { lower: @lower.times(count), upper: @upper.times(count) }
+}
 
 internal fn is_label(text: Str) -> Bool {
   chars = text.char_list()

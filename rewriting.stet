@@ -1,5 +1,6 @@
 // Fits a reading to a notation, a precision and a unit, without ever narrowing its bounds.
 
+import ./factor { Ratio }
 import ./number { Number, exact_share, shares_keep_order, shares_keep_strict_order }
 import ./precision { Precision }
 import ./reading { Limit, Margin, Measurement, Reading, Span }
@@ -39,6 +40,8 @@ internal data Format {
   precision: Precision,
   rounding: Round,
   exponent: Exponent,
+  // What's left of a conversion once the point has been moved.
+  ratio: Ratio = Ratio.one(),
 }
 
 // A rounded value, and the last place that its margins may have, if there's a limit to that.
@@ -76,13 +79,11 @@ internal fn rewrite(original: Reading, format: Format) -> Rewritten {
   (reading, is_rounded): (Reading, Bool) = match original {
     :measured(measurement) => {
       fitted = format.fit_measurement(measurement)
-      (:measured(fitted), has_lost_precision(measurement, fitted))
+      (:measured(fitted), has_lost_precision(measurement, fitted, format.ratio))
     }
     :limit(limit) => {
-      // Any other direction would claim more than the original did.
-      outward: Round = if limit.relation.is_upper { :ceiling } else { :floor }
-      fitted = Limit { ..limit, threshold: format.precision.round(limit.threshold, outward) }
-      (:limit(fitted), fitted != limit)
+      fitted = format.fit_limit(limit)
+      (:limit(fitted), has_changed(limit.threshold, fitted.threshold, format.ratio))
     }
   }
 
@@ -92,8 +93,22 @@ internal fn rewrite(original: Reading, format: Format) -> Rewritten {
 internal fn convert(original: Reading, target: Unit, format: Format) -> Rewritten {
   unit = original.unit() else fail ConversionError.no_unit
   factor = unit.factor_to(target) else fail ConversionError.different_dimensions
-  if not factor.ratio.is_one() { fail ConversionError.no_last_place }
-  rewrite(original.with_point_moved(factor.exponent, target), format)
+  rewrite(original.with_point_moved(factor.exponent, target), Format {
+    ..format,
+    ratio: factor.ratio,
+  })
+}
+
+fn Format.fit_limit(self, original: Limit) -> Limit {
+  // Any other direction would claim more than the original did.
+  outward: Round = if original.relation.is_upper { :ceiling } else { :floor }
+  place = @last_place(original.threshold) else return original
+  var threshold = @ratio.old_to_new(original.threshold, place, outward)
+  if @precision.is_too_fine(place, threshold) {
+    threshold = @ratio.old_to_new(original.threshold, place + 1, outward)
+  }
+
+  Limit { ..original, threshold }
 }
 
 fn Format.fit_measurement(self, original: Measurement) -> Measurement {
@@ -102,8 +117,7 @@ fn Format.fit_measurement(self, original: Measurement) -> Measurement {
   claim if succeeds { result.value.is_rounding_of(original.value, @rounding) }
   claim if succeeds { @precision.ends_as_asked(original.value, result.value) }
 
-  counted = @counted_number(original) else return @fit_at(original, none)
-  place = @precision.last_place(counted) else return @fit_at(original, none)
+  place = @last_place(@counted_number(original)) else return @fit_at(original, none)
   fitted = @fit_at(original, place)
 
   // A percentage is rounded to its own digits, so a carry in it is no reason to shorten the value.
@@ -113,6 +127,21 @@ fn Format.fit_measurement(self, original: Measurement) -> Measurement {
   }
 
   fitted
+}
+
+// Returns the last place to keep in the new unit, or none to keep every digit. `counted` is in the
+// old unit.
+fn Format.last_place(self, counted: Number?) -> Int? {
+  if @ratio.is_one() { return @precision.last_place(try counted) }
+
+  // Endless digits have to stop somewhere, and a zero has no first digit to count from.
+  if counted is some(number)
+      and (@precision is :decimals(_) or not number.is_zero())
+      and @precision.last_place(@ratio.first_digits(number)) is some(place) {
+    return place
+  }
+
+  fail ConversionError.no_last_place
 }
 
 // Returns the number whose digits the precision counts. Among margins that's the smallest side that
@@ -145,14 +174,14 @@ fn Format.fit_at(self, original: Measurement, last_place: Int?) -> Measurement {
   }
 
   value = if last_place is some(place) {
-    original.value.rounded(place, @rounding)
+    @ratio.old_to_new(original.value, place, @rounding)
   } else {
     original.value
   }
 
   center = Center { value, last_place }
   if not original.margins.is_empty() { return @fit_around(original, center) }
-  if value.compare(original.value) == 0 { return Measurement { ..original, value } }
+  if @ratio.is_exact(original.value, value) { return Measurement { ..original, value } }
 
   // A bare number that has moved needs a margin, to reach back to where it was.
   zero = Margin.symmetric(original.value.zeroed())
@@ -174,14 +203,15 @@ fn Format.fit_around(self, original: Measurement, center: Center) -> Measurement
     result.lowest() <= original.lowest() and result.highest() >= original.highest()
   }
 
-  var margins =
-    original.margins.map(margin => @fit_margin(margin, margin.offsets(original.value), center))
+  var margins = original.margins.map(
+    margin => @fit_margin(margin, margin.offsets(original.value).times(@ratio.numerator), center)
+  )
 
   at = original.widest_margin()
   _ = margins.remove(at)
-  reached = Measurement { value: center.value, margins }.span()
-  wanted = original.span()
-  own = original.margins[at].offsets(original.value)
+  reached = Measurement { value: center.value, margins }.span().times(@ratio.denominator)
+  wanted = original.span().times(@ratio.numerator)
+  own = original.margins[at].offsets(original.value).times(@ratio.numerator)
   needed = Span {
     lower: own.lower.at_most(wanted.lower.subtract(reached.lower)),
     upper: own.upper.at_least(wanted.upper.subtract(reached.upper)),
@@ -191,7 +221,8 @@ fn Format.fit_around(self, original: Measurement, center: Center) -> Measurement
   Measurement { value: center.value, margins, unit: original.unit }
 }
 
-// Returns a margin like `original` that covers the offsets `needed`.
+// Returns a margin like `original` that covers the offsets `needed`. From here on, those are in the
+// ratio's common unit.
 fn Format.fit_margin(self, original: Margin, needed: Span, center: Center) -> Margin {
   proved require needed.lower.exact() <= needed.upper.exact()
   claim if fails { @notation == :percent }
@@ -250,10 +281,14 @@ fn Format.fit_side(
   claim if succeeds and @notation == :parentheses { result.place <= center.value.place }
 
   if @notation == :percent {
-    return @fit_percent(needed, written, was_percent, center.value)
+    return @fit_percent(needed, written, was_percent, center.value.times(@ratio.denominator))
   }
 
-  size = if center.last_place is some(place) { needed.rounded(place, :ceiling) } else { needed }
+  size = if center.last_place is some(place) {
+    @ratio.common_to_new(needed, place, :ceiling)
+  } else {
+    needed
+  }
 
   // Parentheses count the value's last digits, so 1.234 ± 0.01 is 1.234(10).
   if @notation == :parentheses { size.padded(center.value.place) } else { size }
@@ -315,35 +350,42 @@ fn to_percent(offset: Number, value: Number, digits: Size, fewest_inexact: Size)
   shortened
 }
 
-fn has_lost_precision(before: Measurement, after: Measurement) -> Bool {
+fn has_lost_precision(before: Measurement, after: Measurement, ratio: Ratio) -> Bool {
   require before.margins.size <= after.margins.size
   claim result != after.says_the_same_as(before)
 
   old_span = before.span()
   new_span = after.span()
-  if after.value != before.value { return true }
-  if new_span.lower.compare(old_span.lower) != 0 { return true }
-  if new_span.upper.compare(old_span.upper) != 0 { return true }
+  if has_changed(before.value, after.value, ratio) { return true }
+  if not ratio.is_exact(old_span.lower, new_span.lower) { return true }
+  if not ratio.is_exact(old_span.upper, new_span.upper) { return true }
 
   // ± 0.5 has the same bounds as ± 0.50, but says less.
   for at, margin in before.margins {
     invariant every done in 0..at { after.margins[done].keeps_digits_of(before.margins[done]) }
 
-    if has_lost_digits(margin, after.margins[at]) { return true }
+    if has_lost_digits(margin, after.margins[at], ratio) { return true }
   }
 
   false
 }
 
-fn has_lost_digits(before: Margin, after: Margin) -> Bool {
+// Returns true if a value or a threshold has moved, or lost a digit.
+fn has_changed(before: Number, after: Number, ratio: Ratio) -> Bool {
+  if ratio.is_one() { return after != before }
+  not ratio.is_exact(before, after) or after.significant_digits() < before.significant_digits()
+}
+
+fn has_lost_digits(before: Margin, after: Margin, ratio: Ratio) -> Bool {
   claim result != after.keeps_digits_of(before)
 
-  is_converted = after.is_percent != before.is_percent
+  is_converted = after.is_percent != before.is_percent or not ratio.is_one()
   is_shorter(after.lower, before.lower, is_converted)
     or is_shorter(after.upper, before.upper, is_converted)
 }
 
-// A percentage's places can't be compared with a plain margin's, but its digits can.
+// Places can't be compared across a ratio, or between a percentage and a plain margin, but digits
+// can.
 fn is_shorter(side: Number, original: Number, is_converted: Bool) -> Bool {
   if is_converted {
     0 < side.significant_digits() < original.significant_digits()

@@ -66,6 +66,88 @@ test "each SI symbol is what its definition says" {
   expect converted("1.0 {symbol}", definition) == "1.0 {definition}"
 }
 
+test "each other symbol has its defined size" {
+  expect converted("1 in", "mm", :decimals(2)) == "25.40 mm"
+  expect converted("1 ft", "in", :decimals(1)) == "12.0 in"
+  expect converted("1 lb", "g", :decimals(6)) == "453.592370 g"
+  expect converted("1 min", "s", :decimals(1)) == "60.0 s"
+  expect converted("1 h", "min", :decimals(1)) == "60.0 min"
+  expect converted("1 eV", "J", :value_digits(11)) == "1.6021766340e-19 J"
+  expect converted("1 ft³", "L", :decimals(9)) == "28.316846592 L"
+  expect converted("90 km/h", "m/s", :decimals(0)) == "25 m/s"
+}
+
+test "any other factor is applied exactly, and then the precision" {
+  expect converted("1.250 ± 0.005 in", "mm", :decimals(3)) == "(31.750 ± 0.127) mm"
+  expect converted("1.250 ± 0.005 in", "mm", :margin_digits(1)) == "≈ (31.8 ± 0.2) mm"
+  expect converted("1.250 ± 0.005 in", "mm", :margin_digits(5), :parentheses)
+    == "31.75000(12700) mm"
+  expect converted("25.00 mm +0.20/-0.10", "in", :decimals(4)) == "≈ (0.9843 +0.0079/-0.0040) in"
+  expect converted("2 mm", "in", :decimals(3)) == "≈ (0.079 ± 0.001) in"
+  expect converted("2 in", "mm", :decimals(1)) == "50.8 mm"
+  expect converted("1 in +0.1/0", "mm", :decimals(2)) == "(25.40 +2.54/-0.00) mm"
+}
+
+test "a converted limit goes outward" {
+  expect converted("≥10 mm", "in", :value_digits(2)) == "≈ ≥0.39 in"
+  expect converted("<10 mm", "in", :margin_digits(2)) == "≈ <0.40 in"
+  expect converted(">-10 mm", "in", :value_digits(2)) == "≈ >-0.40 in"
+  expect converted("≤1 in", "mm", :decimals(2)) == "≤25.40 mm"
+}
+
+test "a rule that fixes no last place fails" {
+  (text, precision) = each(
+    ("1.250 ± 0.005 in", Precision.as_written),
+    ("<1 in", Precision.as_written),
+    ("0.0 ± 0.1 in", Precision.value_digits(2)),
+    ("2 in", Precision.margin_digits(2)),
+    ("2 in", Precision.particle_data_group),
+    ("2 ± 0.0 in", Precision.margin_digits(2)),
+    ("0 in ± 5%", Precision.margin_digits(2)),
+    ("<0.0 in", Precision.value_digits(2)),
+    ("<0.0 in", Precision.particle_data_group),
+  )
+
+  expect converted(text, "mm", precision, each(Notation.all)) fails ConversionError.no_last_place
+  expect converted(text, "mm", :decimals(1)) succeeds
+}
+
+test "a converted value is rounded once, however near it is to a tie" {
+  expect converted("3 in", "ft", :decimals(1)) == "≈ (0.2 ± 0.1) ft"
+  expect converted("3 in", "ft", :decimals(1), rounding: :half_up) == "≈ (0.3 ± 0.1) ft"
+  expect converted("3.{"0".repeat(60)}1 in", "ft", :decimals(1)) == "≈ (0.3 ± 0.1) ft"
+}
+
+test "a value and a margin that never end may add up to a bound that does" {
+  expect converted("4 in +8/-4", "ft", :decimals(2)) == "≈ (0.33 +0.67/-0.34) ft"
+}
+
+test "digits are counted in the exact number, and again after a carry" {
+  expect converted("11.99 in", "ft", :value_digits(3)) == "≈ (0.999 ± 0.001) ft"
+  expect converted("11.99 in", "ft", :value_digits(2)) == "≈ (1.0 ± 0.1) ft"
+  expect converted("<11.99 in", "ft", :value_digits(3)) == "≈ <1.00 ft"
+  expect converted("12 ± 4 in", "ft", :particle_data_group) == "≈ (1.00 ± 0.34) ft"
+  expect converted("12 ± 4.259 in", "ft", :particle_data_group, :percent) == "≈ (1.00 ± 40%) ft"
+  expect converted("12 ± 4.260 in", "ft", :particle_data_group, :percent) == "≈ (1.0 ± 40%) ft"
+}
+
+test "an exact conversion is still rounded if a number loses significant digits" {
+  expect converted("1.00 in", "mm", :decimals(1)) == "25.4 mm"
+  expect converted("1.000 in", "mm", :decimals(1)) == "≈ 25.4 mm"
+  expect converted("<1.000 in", "mm", :decimals(1)) == "≈ <25.4 mm"
+  expect converted(each("1 +1.000/-2 in", "1 +1/-2.000 in"), "mm", :decimals(1))
+    == "≈ (25.4 +25.4/-50.8) mm"
+  expect converted("0.000 in", "mm", :decimals(1)) == "0.0 mm"
+}
+
+test "a percentage keeps its digits, unless the value moves" {
+  expect converted("1 in ± 5.0%", "mm", :decimals(3), :percent) == "(25.400 ± 5.0%) mm"
+  expect converted("1 in ± 5.0%", "mm", :decimals(3)) == "(25.400 ± 1.270) mm"
+  expect converted("1 in ± 5.0%", "mm", :decimals(0), :percent) == "≈ (25 ± 6.68%) mm"
+  expect converted("1.250 ± 0.005 in", "mm", :margin_digits(3), :percent) == "(31.750 ± 0.4%) mm"
+  expect converted("1 ± 0.1 mm", "in", :decimals(1), :percent) fails PercentOfZero {}
+}
+
 test "a conversion needs a unit of the same dimension" {
   expect converted("12.3 ± 0.4", "mm") fails ConversionError.no_unit
   expect converted("12.3 ± 0.4%", "ppm") fails ConversionError.no_unit
