@@ -1,12 +1,12 @@
 // The exact factor that takes a number from one unit to another.
 
 import big { Integer }
-import ./number { Number }
+import ./number { Number, Place, Position }
 
 // The number `ratio` × 10^`exponent`. If that's a power of ten, the ratio is 1/1.
-pub type Factor { pub readonly exponent: Int, pub readonly ratio: Ratio }
+pub type Factor { pub readonly exponent: Position, pub readonly ratio: Ratio }
 
-internal fn Factor.new(numerator: Integer, denominator: Integer, exponent: Int) -> Factor {
+internal fn Factor.new(numerator: Integer, denominator: Integer, exponent: Place) -> Factor {
   proved require numerator.value() > 0 and denominator.value() > 0
 
   // Sizes may cancel, as in min² over h·ms, and leave only a power of ten.
@@ -25,15 +25,27 @@ internal fn Factor.new(numerator: Integer, denominator: Integer, exponent: Int) 
 pub type Ratio { pub readonly numerator: Integer, pub readonly denominator: Integer }
   claim @numerator.value() > 0 and @denominator.value() > 0
 
+pub spec fn Ratio.times(self) -> Int { @numerator.value() }
+
+pub spec fn Ratio.over(self) -> Int { @denominator.value() }
+
 internal fn Ratio.one() -> Ratio {
+  claim result.times() == 1 and result.over() == 1
+
   Ratio { numerator: Integer.from_int(1), denominator: Integer.from_int(1) }
 }
 
-internal fn Ratio.is_one(self) -> Bool { @numerator.to_int() == 1 and @denominator.to_int() == 1 }
+internal fn Ratio.is_one(self) -> Bool {
+  claim result == (@times() == 1 and @over() == 1)
+
+  @numerator.to_int() == 1 and @denominator.to_int() == 1
+}
 
 // Rounds at `place`. Unless the ratio is one, the number is taken to have endless digits, so it may
 // gain some.
 internal fn Ratio.common_to_new(self, number: Number, place: Int, rounding: Round) -> Number {
+  claim if rounding == :ceiling { result.exact() * @over() >= number.exact() }
+
   if @is_one() {
     number.rounded(place, rounding)
   } else {
@@ -42,6 +54,11 @@ internal fn Ratio.common_to_new(self, number: Number, place: Int, rounding: Roun
 }
 
 internal fn Ratio.old_to_new(self, number: Number, place: Int, rounding: Round) -> Number {
+  claim result.place == if @is_one() { max(number.place, place) } else { place }
+  claim result.is_rounding_of(number, rounding, @times(), @over())
+  claim if rounding == :ceiling { result.exact() * @over() >= number.exact() * @times() }
+  claim if rounding == :floor { result.exact() * @over() <= number.exact() * @times() }
+
   @common_to_new(number.times(@numerator), place, rounding)
 }
 
@@ -52,5 +69,7 @@ internal fn Ratio.first_digits(self, number: Number) -> Number {
 }
 
 internal fn Ratio.is_exact(self, before: Number, after: Number) -> Bool {
+  claim result == (after.exact() * @over() == before.exact() * @times())
+
   before.times(@numerator).compare(after.times(@denominator)) == 0
 }

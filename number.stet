@@ -11,7 +11,7 @@ internal type Place = Int where -max_place <= it <= max_place
 internal type Position = Int where -(1 << 60) <= it <= 1 << 60
 
 // This is the package's only panic. A number is parsed or built within 2^32 places of the point,
-// and moving one as far as the limit would take petabytes of digits.
+// and moving one as far as the limit would take petabytes of digits, or of a unit's symbols.
 internal fn to_place(place: Int) -> Place {
   claim result == place
 
@@ -92,8 +92,24 @@ internal fn Number.shifted(self, exponent: Int) -> Number? {
 }
 
 // The same as `shifted`, for an exponent that comes from a unit.
-internal fn Number.with_point_moved(self, exponent: Int) -> Number {
+internal fn Number.with_point_moved(self, exponent: Position) -> Number {
+  claim result.is_moved_from(self, exponent)
+
   Number { coefficient: @coefficient, place: to_place(@place + exponent) }
+}
+
+// Whether this has the digits of `original`, times 10^exponent.
+pub spec fn Number.is_moved_from(self, original: Number, exponent: Int) -> Bool {
+  @coefficient == original.coefficient and @place == original.place + exponent
+}
+
+// Moving the point multiplies a size by 10^exponent, which is unit(exponent) over unit(0).
+pub proof fn moving_multiplies(count: Int, place: Int, exponent: Int) {
+  require place >= Int.min_value(), exponent >= Int.min_value()
+  claim count * unit(place + exponent) * unit(0) == count * unit(place) * unit(exponent)
+
+  big.exponents_add(10, place + (1 << 65), exponent + (1 << 65))
+  big.exponents_add(10, place + exponent + (1 << 65), 1 << 65)
 }
 
 pub fn Number.negated(self) -> Number {
@@ -218,11 +234,23 @@ internal fn Number.as_percent_of(self, whole: Number, digits: Size) -> Number {
   Number { coefficient, place: to_place(dividend.place - whole.place + 2) }
 }
 
-// Whether this is what `rounding` makes of `original`, at this number's last place.
-pub spec fn Number.is_rounding_of(self, original: Number, rounding: Round) -> Bool {
+// Whether this is what `rounding` makes of `original` × `times` / `over`, at this number's last
+// place.
+pub spec fn Number.is_rounding_of(
+  self,
+  original: Number,
+  rounding: Round,
+  times: Int,
+  over: Int,
+) -> Bool {
   opaque
 
-  is_rounded_multiple(@coefficient.value(), unit(@place), original.exact(), rounding)
+  is_rounded_multiple(@coefficient.value(), unit(@place) * over, original.exact() * times, rounding)
+}
+
+// Whether this is exactly `original` × `times` / `over`, with at least as many significant digits.
+pub spec fn Number.is_exact_conversion_of(self, original: Number, times: Int, over: Int) -> Bool {
+  @exact() * over == original.exact() * times and @digit_count() >= original.digit_count()
 }
 
 // Whether `count` × `step` is the multiple of `step` that `rounding` chooses for `size`.
@@ -249,7 +277,7 @@ proof fn rounding_ignores_scale(count: Int, step: Int, size: Int, scale: Int, ro
 
 // Drops the digits below `place`, if there are any.
 internal fn Number.rounded(self, place: Int, rounding: Round) -> Number {
-  claim result.place == max(@place, place) and result.is_rounding_of(self, rounding)
+  claim result.place == max(@place, place) and result.is_rounding_of(self, rounding, 1, 1)
   claim if rounding == :ceiling { result.exact() >= @exact() }
   claim if rounding == :floor { result.exact() <= @exact() }
 
@@ -269,17 +297,30 @@ internal fn Number.rounded(self, place: Int, rounding: Round) -> Number {
 }
 
 internal fn Number.times(self, count: Integer) -> Number {
+  claim result.exact() == @exact() * count.value()
+
   Number { coefficient: @coefficient.mul(count), place: @place }
 }
 
 // Returns the quotient, rounded once. It ends at `place`, wherever this number does.
 internal fn Number.divided(self, divisor: Integer, place: Int, rounding: Round) -> Number {
   proved require divisor.value() > 0
+  claim result.place == place and result.is_rounding_of(self, rounding, 1, divisor.value())
+  claim if rounding == :ceiling { result.exact() * divisor.value() >= @exact() }
+  claim if rounding == :floor { result.exact() * divisor.value() <= @exact() }
 
   last = to_place(place)
   dividend = @padded(last)
   step = divisor.mul(power_of_ten(last - dividend.place))
   coefficient = dividend.coefficient.div_rounded(step, rounding) else never
+  proof units_differ_by_a_power(last, dividend.place)
+  proof rounding_ignores_scale(
+    coefficient.value(),
+    step.value(),
+    dividend.coefficient.value(),
+    unit(dividend.place),
+    rounding,
+  )
   Number { coefficient, place: last }
 }
 

@@ -174,8 +174,8 @@ fn Parser.measurement(edit self) -> Measurement {
     fail ParseError { problem: :ambiguous_exponent, offset }
   }
 
-  var measurement = Measurement { value: value.number, margins }
-  if @own_exponents == 0 { measurement = @with_shared_exponent(measurement) }
+  unscaled = Measurement { value: value.number, margins }
+  var measurement = if @own_exponents > 0 { unscaled } else { @with_shared_exponent(unscaled) }
   measurement.unit = value_unit else @unit()
   measurement
 }

@@ -51,7 +51,7 @@ pub spec fn Precision.ends_as_asked(self, before: Number, after: Number) -> Bool
 
 // Rounds a number that stands alone.
 internal fn Precision.round(self, number: Number, rounding: Round) -> Number {
-  claim result.is_rounding_of(number, rounding) and @ends_as_asked(number, result)
+  claim result.is_rounding_of(number, rounding, 1, 1) and @ends_as_asked(number, result)
   claim if rounding == :ceiling { result.exact() >= number.exact() }
   claim if rounding == :floor { result.exact() <= number.exact() }
 

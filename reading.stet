@@ -2,7 +2,8 @@
 
 import big { Integer }
 import unicode
-import ./number { Number, exact_share, shares_keep_order }
+import ./factor { Factor }
+import ./number { Number, Position, exact_share, moving_multiplies, shares_keep_order }
 import ./unit { Unit }
 import ./writing
 
@@ -45,6 +46,12 @@ pub data Bound { value: Number, is_inclusive: Bool }
 internal data Span { lower: Number, upper: Number }
 
 internal fn Span.times(self, count: Integer) -> Span {
+  claim result.lower.exact() == @lower.exact() * count.value()
+  claim result.upper.exact() == @upper.exact() * count.value()
+  claim if count.value() > 0 and @lower.exact() <= @upper.exact() {
+    result.lower.exact() <= result.upper.exact()
+  }
+
   Span { lower: @lower.times(count), upper: @upper.times(count) }
 }
 
@@ -152,6 +159,17 @@ internal fn Measurement.span(self) -> Span {
   Span { lower, upper }
 }
 
+pub proof fn margin_adds_to_bounds(whole: Measurement, others: Measurement, at: Size) {
+  require at < whole.margins.size,
+    others.margins == whole.margins.without(at),
+    others.value == whole.value
+  claim whole.lowest() == others.lowest() + whole.margins[at].lower_offset(whole.value)
+  claim whole.highest() == others.highest() + whole.margins[at].upper_offset(whole.value)
+
+  sum_without(whole.margins, at, margin => margin.lower_offset(whole.value))
+  sum_without(whole.margins, at, margin => margin.upper_offset(whole.value))
+}
+
 // Returns the position of the margin whose sides are furthest apart, or the first of several.
 internal fn Measurement.widest_margin(self) -> Size {
   require not @margins.is_empty()
@@ -184,21 +202,36 @@ pub spec fn Reading.allows(self, candidate: Number) -> Bool {
 }
 
 // Whether each of the original's margins is still in its place, with its label, and no narrower.
-pub spec fn Measurement.keeps_margins_of(self, original: Measurement) -> Bool {
+// Here and below, the original counts as multiplied by `times` / `over`.
+pub spec fn Measurement.keeps_margins_of(
+  self,
+  original: Measurement,
+  times: Int,
+  over: Int,
+) -> Bool {
   @margins.size == original.margins.size and every at, before in original.margins {
-    @margins[at].label == before.label
-      and @margins[at].lower_offset(@value) <= before.lower_offset(original.value)
-      and @margins[at].upper_offset(@value) >= before.upper_offset(original.value)
+    @margins[at].covers(@value, before, original.value, times, over)
   }
 }
 
-// Whether this says nothing that the original didn't: its bounds are no tighter, and its value has
-// no extra digits.
-pub spec fn Measurement.covers(self, original: Measurement) -> Bool {
-  @lowest() <= original.lowest()
-    and @highest() >= original.highest()
-    and @value.place >= original.value.place
-    and (original.margins.is_empty() or @keeps_margins_of(original))
+pub spec fn Margin.covers(
+  self,
+  value: Number,
+  original: Margin,
+  old_value: Number,
+  times: Int,
+  over: Int,
+) -> Bool {
+  @label == original.label
+    and @lower_offset(value) * over <= original.lower_offset(old_value) * times
+    and @upper_offset(value) * over >= original.upper_offset(old_value) * times
+}
+
+// Whether this has bounds and margins that are no tighter than the original's.
+pub spec fn Measurement.covers(self, original: Measurement, times: Int, over: Int) -> Bool {
+  @lowest() * over <= original.lowest() * times
+    and @highest() * over >= original.highest() * times
+    and (original.margins.is_empty() or @keeps_margins_of(original, times, over))
 }
 
 // Whether this has the original's value and bounds, and every digit of its margins.
@@ -217,13 +250,175 @@ pub spec fn Margin.keeps_digits_of(self, original: Margin) -> Bool {
     return @lower.place <= original.lower.place and @upper.place <= original.upper.place
   }
 
+  @keeps_digit_count_of(original)
+}
+
+pub spec fn Margin.keeps_digit_count_of(self, original: Margin) -> Bool {
   (@lower.exact() == 0 or @lower.digit_count() >= original.lower.digit_count())
     and (@upper.exact() == 0 or @upper.digit_count() >= original.upper.digit_count())
 }
 
-pub spec fn Limit.covers(self, original: Limit) -> Bool {
-  moved = @threshold.exact() - original.threshold.exact()
+// Whether the value and the bounds are exactly the converted ones, and no number has fewer
+// significant digits than it had.
+pub spec fn Measurement.is_exact_conversion_of(
+  self,
+  original: Measurement,
+  times: Int,
+  over: Int,
+) -> Bool {
+  @value.is_exact_conversion_of(original.value, times, over)
+    and @lowest() * over == original.lowest() * times
+    and @highest() * over == original.highest() * times
+    and original.margins.size <= @margins.size
+    and every at, before in original.margins { @margins[at].keeps_digit_count_of(before) }
+}
+
+pub spec fn Limit.covers(self, original: Limit, times: Int, over: Int) -> Bool {
+  moved = @threshold.exact() * over - original.threshold.exact() * times
   @relation == original.relation and if @relation.is_upper { moved >= 0 } else { moved <= 0 }
+}
+
+// Whether this is the same kind of reading, and its bounds contain the original's times `factor`.
+// Those may not be decimals, so `allows` can't say it.
+pub spec fn Reading.contains_conversion_of(self, original: Reading, factor: Factor) -> Bool {
+  times = factor.ratio.times() * number.unit(factor.exponent)
+  over = factor.ratio.over() * number.unit(0)
+  match (original, self) {
+    (:measured(before), :measured(after)) => after.lowest() * over <= before.lowest() * times
+      and after.highest() * over >= before.highest() * times
+    (:limit(before), :limit(after)) => after.relation == before.relation and match before.relation {
+      :below | :at_most => after.threshold.exact() * over >= before.threshold.exact() * times
+      :above | :at_least => after.threshold.exact() * over <= before.threshold.exact() * times
+    }
+    _ => false
+  }
+}
+
+// Whether each number has the original's digits times 10^exponent, and each percentage is the same.
+pub spec fn Reading.is_moved_from(self, original: Reading, exponent: Int) -> Bool {
+  match (original, self) {
+    (:measured(before), :measured(after)) => after.is_moved_from(before, exponent)
+    (:limit(before), :limit(after)) => after.relation == before.relation
+      and after.threshold.is_moved_from(before.threshold, exponent)
+    _ => false
+  }
+}
+
+pub spec fn Measurement.is_moved_from(self, original: Measurement, exponent: Int) -> Bool {
+  @value.is_moved_from(original.value, exponent)
+    and @margins.size == original.margins.size
+    and every at, before in original.margins { @margins[at].is_moved_from(before, exponent) }
+}
+
+pub spec fn Margin.is_moved_from(self, original: Margin, exponent: Int) -> Bool {
+  own = if original.is_percent { 0 } else { exponent }
+  @label == original.label
+    and @is_percent == original.is_percent
+    and @lower.is_moved_from(original.lower, own)
+    and @upper.is_moved_from(original.upper, own)
+}
+
+// Moving the point and then covering the ratio covers the whole factor.
+pub proof fn conversion_takes_two_steps(
+  original: Reading,
+  moved: Reading,
+  last: Reading,
+  factor: Factor,
+) {
+  require moved.is_moved_from(original, factor.exponent)
+  require match (moved, last) {
+    (:measured(before), :measured(after)) =>
+      after.covers(before, factor.ratio.times(), factor.ratio.over())
+    (:limit(before), :limit(after)) =>
+      after.covers(before, factor.ratio.times(), factor.ratio.over())
+    _ => false
+  }
+
+  claim last.contains_conversion_of(original, factor)
+
+  match (original, moved, last) {
+    (:measured(before), :measured(middle), :measured(after)) => {
+      moving_multiplies_bounds(before, middle, factor.exponent)
+      order_carries_over(before.lowest(), middle.lowest(), after.lowest(), factor)
+      order_carries_over(before.highest(), middle.highest(), after.highest(), factor)
+    }
+    (:limit(before), :limit(middle), :limit(after)) => {
+      moving_multiplies(
+        before.threshold.coefficient.value(),
+        before.threshold.place,
+        factor.exponent,
+      )
+      order_carries_over(
+        before.threshold.exact(),
+        middle.threshold.exact(),
+        after.threshold.exact(),
+        factor,
+      )
+    }
+    _ => {}
+  }
+}
+
+proof fn order_carries_over(before: Int, middle: Int, after: Int, factor: Factor) {
+  require middle * number.unit(0) == before * number.unit(factor.exponent)
+  claim (
+    after * (factor.ratio.over() * number.unit(0))
+      - before * (factor.ratio.times() * number.unit(factor.exponent))
+  ).sign() == (after * factor.ratio.over() - middle * factor.ratio.times()).sign()
+}
+
+proof fn moving_multiplies_bounds(before: Measurement, after: Measurement, exponent: Position) {
+  require after.is_moved_from(before, exponent)
+  claim after.lowest() * number.unit(0) == before.lowest() * number.unit(exponent)
+  claim after.highest() * number.unit(0) == before.highest() * number.unit(exponent)
+
+  moving_multiplies(before.value.coefficient.value(), before.value.place, exponent)
+  moving_multiplies_sums(before, after, exponent, before.margins.size)
+}
+
+proof fn moving_multiplies_sums(
+  before: Measurement,
+  after: Measurement,
+  exponent: Position,
+  count: Size,
+) {
+  require after.is_moved_from(before, exponent), count <= before.margins.size
+  claim after.margins[..count].sum(margin => margin.lower_offset(after.value)) * number.unit(0)
+    == before.margins[..count].sum(margin => margin.lower_offset(before.value))
+      * number.unit(exponent)
+  claim after.margins[..count].sum(margin => margin.upper_offset(after.value)) * number.unit(0)
+    == before.margins[..count].sum(margin => margin.upper_offset(before.value))
+      * number.unit(exponent)
+
+  if count > 0 {
+    moving_multiplies_sums(before, after, exponent, count - 1)
+    moving_multiplies_offsets(
+      before.margins[count - 1],
+      after.margins[count - 1],
+      before.value,
+      after.value,
+      exponent,
+    )
+  }
+}
+
+proof fn moving_multiplies_offsets(
+  before: Margin,
+  after: Margin,
+  value: Number,
+  moved: Number,
+  exponent: Position,
+) {
+  require after.is_moved_from(before, exponent), moved.is_moved_from(value, exponent)
+  claim after.lower_offset(moved) * number.unit(0)
+    == before.lower_offset(value) * number.unit(exponent)
+  claim after.upper_offset(moved) * number.unit(0)
+    == before.upper_offset(value) * number.unit(exponent)
+
+  size = if before.is_percent { value.coefficient.value().abs() } else { 1 }
+  place = if before.is_percent { value.place - 2 } else { 0 }
+  moving_multiplies(before.lower.coefficient.value() * size, before.lower.place + place, exponent)
+  moving_multiplies(before.upper.coefficient.value() * size, before.upper.place + place, exponent)
 }
 
 // Returns the measured value. A limit has none.
@@ -245,7 +440,9 @@ pub fn Reading.unit(self) -> Unit? {
 }
 
 // Returns the same digits times 10^exponent, in `unit`. Percentages stay as they are.
-internal fn Reading.with_point_moved(self, exponent: Int, unit: Unit) -> Reading {
+internal fn Reading.with_point_moved(self, exponent: Position, unit: Unit) -> Reading {
+  claim result.is_moved_from(self, exponent) and result.unit() == some(unit)
+
   match self {
     :measured(measurement) => :measured(Measurement {
       value: measurement.value.with_point_moved(exponent),
@@ -257,8 +454,12 @@ internal fn Reading.with_point_moved(self, exponent: Int, unit: Unit) -> Reading
   }
 }
 
-fn Margin.with_point_moved(self, exponent: Int) -> Margin {
+fn Margin.with_point_moved(self, exponent: Position) -> Margin {
+  claim result.is_moved_from(self, exponent)
+
   if @is_percent { return self }
+  proof moving_multiplies(@lower.coefficient.value(), @lower.place, exponent)
+  proof moving_multiplies(@upper.coefficient.value(), @upper.place, exponent)
   Margin {
     ..self,
     lower: @lower.with_point_moved(exponent),

@@ -3,7 +3,9 @@
 import ./factor { Ratio }
 import ./number { Number, exact_share, shares_keep_order, shares_keep_strict_order }
 import ./precision { Precision }
-import ./reading { Limit, Margin, Measurement, Reading, Span }
+import ./reading {
+  Limit, Margin, Measurement, Reading, Span, conversion_takes_two_steps, margin_adds_to_bounds,
+}
 import ./unit { Unit }
 import ./writing { Exponent, Notation }
 
@@ -48,33 +50,55 @@ internal data Format {
 data Center { value: Number, last_place: Int? }
 
 // Whether `rewritten` is the same kind of reading, says no more, and admits to any difference.
-spec fn is_faithful(original: Reading, rewritten: Rewritten) -> Bool {
+pub spec fn Format.is_faithful(self, original: Reading, rewritten: Rewritten) -> Bool {
   match (original, rewritten.reading) {
-    (:measured(before), :measured(after)) =>
-      after.covers(before) and rewritten.is_rounded != after.says_the_same_as(before)
-    (:limit(before), :limit(after)) =>
-      after.covers(before) and rewritten.is_rounded != (after == before)
+    (:measured(before), :measured(after)) => after.covers(before, @ratio.times(), @ratio.over())
+      and rewritten.is_rounded != is_lossless(before, after, @ratio)
+    (:limit(before), :limit(after)) => after.covers(before, @ratio.times(), @ratio.over())
+      and rewritten.is_rounded != is_kept(before.threshold, after.threshold, @ratio)
     _ => false
   }
+}
+
+pub spec fn is_lossless(before: Measurement, after: Measurement, ratio: Ratio) -> Bool {
+  if ratio.is_one() { return after.says_the_same_as(before) }
+  after.is_exact_conversion_of(before, ratio.times(), ratio.over())
+}
+
+pub spec fn is_kept(before: Number, after: Number, ratio: Ratio) -> Bool {
+  if ratio.is_one() { return after == before }
+  after.is_exact_conversion_of(before, ratio.times(), ratio.over())
 }
 
 // Whether the value or the threshold was rounded as this format says.
-spec fn Format.is_followed(self, original: Reading, rewritten: Reading) -> Bool {
+pub spec fn Format.is_followed(self, original: Reading, rewritten: Reading) -> Bool {
   match (original, rewritten) {
-    (:measured(before), :measured(after)) => after.value.is_rounding_of(before.value, @rounding)
-      and @precision.ends_as_asked(before.value, after.value)
-    (:limit(before), :limit(after)) => after.threshold.is_rounding_of(
+    (:measured(before), :measured(after)) => @rounds_to(before.value, after.value, @rounding)
+    (:limit(before), :limit(after)) => @rounds_to(
       before.threshold,
+      after.threshold,
       if before.relation.is_upper { :ceiling } else { :floor },
-    ) and @precision.ends_as_asked(before.threshold, after.threshold)
+    )
     _ => false
   }
 }
 
+pub spec fn Format.rounds_to(self, before: Number, after: Number, rounding: Round) -> Bool {
+  if not after.is_rounding_of(before, rounding, @ratio.times(), @ratio.over()) { return false }
+  if @ratio.is_one() { return @precision.ends_as_asked(before, after) }
+  if @precision is :decimals(count) { after.place == -count } else { @precision != :as_written }
+}
+
+// Whether a rewrite in this format can't fail, whatever the reading is.
+pub spec fn Format.always_fits(self) -> Bool {
+  @notation != :percent and (@ratio.is_one() or @precision is :decimals(_))
+}
+
 internal fn rewrite(original: Reading, format: Format) -> Rewritten {
-  claim if fails { format.notation == :percent }
-  claim if succeeds { is_faithful(original, result) }
+  claim if fails { not format.always_fits() }
+  claim if succeeds { format.is_faithful(original, result) }
   claim if succeeds { format.is_followed(original, result.reading) }
+  claim if succeeds { result.reading.unit() == original.unit() }
 
   (reading, is_rounded): (Reading, Bool) = match original {
     :measured(measurement) => {
@@ -93,13 +117,21 @@ internal fn rewrite(original: Reading, format: Format) -> Rewritten {
 internal fn convert(original: Reading, target: Unit, format: Format) -> Rewritten {
   unit = original.unit() else fail ConversionError.no_unit
   factor = unit.factor_to(target) else fail ConversionError.different_dimensions
-  rewrite(original.with_point_moved(factor.exponent, target), Format {
-    ..format,
-    ratio: factor.ratio,
-  })
+  spec whole = factor
+  moved = original.with_point_moved(factor.exponent, target)
+  rewritten = rewrite(moved, Format { ..format, ratio: factor.ratio })
+  proof conversion_takes_two_steps(original, moved, rewritten.reading, whole)
+  rewritten
 }
 
 fn Format.fit_limit(self, original: Limit) -> Limit {
+  claim if fails { not @always_fits() }
+  claim if succeeds {
+    result.covers(original, @ratio.times(), @ratio.over()) and result.unit == original.unit
+  }
+
+  claim if succeeds { @is_followed(:limit(original), :limit(result)) }
+
   // Any other direction would claim more than the original did.
   outward: Round = if original.relation.is_upper { :ceiling } else { :floor }
   place = @last_place(original.threshold) else return original
@@ -112,10 +144,10 @@ fn Format.fit_limit(self, original: Limit) -> Limit {
 }
 
 fn Format.fit_measurement(self, original: Measurement) -> Measurement {
-  claim if fails { @notation == :percent }
-  claim if succeeds { result.covers(original) and @notation.can_hold(result) }
-  claim if succeeds { result.value.is_rounding_of(original.value, @rounding) }
-  claim if succeeds { @precision.ends_as_asked(original.value, result.value) }
+  claim if fails { not @always_fits() }
+  claim if succeeds { result.covers(original, @ratio.times(), @ratio.over()) }
+  claim if succeeds { result.unit == original.unit and @notation.can_hold(result) }
+  claim if succeeds { @rounds_to(original.value, result.value, @rounding) }
 
   place = @last_place(@counted_number(original)) else return @fit_at(original, none)
   fitted = @fit_at(original, place)
@@ -163,12 +195,18 @@ fn Format.counted_number(self, measurement: Measurement) -> Number? {
 
 // Rounds the value at `last_place`, and fits margins around it that cover the original's bounds.
 fn Format.fit_at(self, original: Measurement, last_place: Int?) -> Measurement {
+  proved require last_place is not none or @ratio.is_one()
   claim if fails { @notation == :percent }
-  claim if succeeds { result.covers(original) and @notation.can_hold(result) }
-  claim if succeeds { result.value.is_rounding_of(original.value, @rounding) }
+  claim if succeeds { result.covers(original, @ratio.times(), @ratio.over()) }
+  claim if succeeds { result.unit == original.unit and @notation.can_hold(result) }
+  claim if succeeds {
+    result.value.is_rounding_of(original.value, @rounding, @ratio.times(), @ratio.over())
+  }
+
   claim if succeeds {
     match last_place {
-      some(place) => result.value.place == max(original.value.place, place)
+      some(place) if @ratio.is_one() => result.value.place == max(original.value.place, place)
+      some(place) => result.value.place == place
       none => result.value == original.value
     }
   }
@@ -192,23 +230,31 @@ fn Format.fit_at(self, original: Measurement, last_place: Int?) -> Measurement {
 // that distorts it the least, but only as far as rounding the others outward hasn't already.
 fn Format.fit_around(self, original: Measurement, center: Center) -> Measurement {
   require not original.margins.is_empty()
+  proved require center.last_place is not none or @ratio.is_one()
   claim if fails { @notation == :percent }
   claim if succeeds {
     result.value == center.value
-      and result.keeps_margins_of(original)
+      and result.unit == original.unit
+      and result.keeps_margins_of(original, @ratio.times(), @ratio.over())
       and @notation.can_hold(result)
   }
 
   claim if succeeds {
-    result.lowest() <= original.lowest() and result.highest() >= original.highest()
+    result.lowest() * @ratio.over() <= original.lowest() * @ratio.times()
+      and result.highest() * @ratio.over() >= original.highest() * @ratio.times()
   }
 
   var margins = original.margins.map(
     margin => @fit_margin(margin, margin.offsets(original.value).times(@ratio.numerator), center)
   )
 
+  prove every index, before in original.margins {
+    margins[index].covers(center.value, before, original.value, @ratio.times(), @ratio.over())
+  }
+
   at = original.widest_margin()
   _ = margins.remove(at)
+  spec others = Measurement { value: center.value, margins }
   reached = Measurement { value: center.value, margins }.span().times(@ratio.denominator)
   wanted = original.span().times(@ratio.numerator)
   own = original.margins[at].offsets(original.value).times(@ratio.numerator)
@@ -217,20 +263,31 @@ fn Format.fit_around(self, original: Measurement, center: Center) -> Measurement
     upper: own.upper.at_least(wanted.upper.subtract(reached.upper)),
   }
 
-  margins.insert(at, @fit_margin(original.margins[at], needed, center))
-  Measurement { value: center.value, margins, unit: original.unit }
+  widest = @fit_margin(original.margins[at], needed, center)
+  prove widest.covers(
+    center.value,
+    original.margins[at],
+    original.value,
+    @ratio.times(),
+    @ratio.over(),
+  )
+  margins.insert(at, widest)
+  fitted = Measurement { value: center.value, margins, unit: original.unit }
+  proof margin_adds_to_bounds(fitted, others, at)
+  fitted
 }
 
 // Returns a margin like `original` that covers the offsets `needed`. From here on, those are in the
 // ratio's common unit.
 fn Format.fit_margin(self, original: Margin, needed: Span, center: Center) -> Margin {
   proved require needed.lower.exact() <= needed.upper.exact()
+  proved require center.last_place is not none or @ratio.is_one()
   claim if fails { @notation == :percent }
   claim if succeeds { @notation.can_hold_margin(result, center.value) }
   claim if succeeds {
     result.label == original.label
-      and result.lower_offset(center.value) <= needed.lower.exact()
-      and result.upper_offset(center.value) >= needed.upper.exact()
+      and result.lower_offset(center.value) * @ratio.over() <= needed.lower.exact()
+      and result.upper_offset(center.value) * @ratio.over() >= needed.upper.exact()
   }
 
   span = @shape(original, needed)
@@ -268,16 +325,17 @@ fn Format.fit_side(
   was_percent: Bool,
   center: Center,
 ) -> Number {
+  proved require center.last_place is not none or @ratio.is_one()
   claim if fails { @notation == :percent }
   claim if succeeds and @notation == :percent {
-    exact_share(result, center.value) >= needed.exact()
+    exact_share(result, center.value) * @ratio.over() >= needed.exact()
   }
 
   claim if succeeds and @notation == :percent and center.value.exact() == 0 {
     result.exact() >= if was_percent { written.exact() } else { 0 }
   }
 
-  claim if succeeds and @notation != :percent { result.exact() >= needed.exact() }
+  claim if succeeds and @notation != :percent { result.exact() * @ratio.over() >= needed.exact() }
   claim if succeeds and @notation == :parentheses { result.place <= center.value.place }
 
   if @notation == :percent {
@@ -352,7 +410,7 @@ fn to_percent(offset: Number, value: Number, digits: Size, fewest_inexact: Size)
 
 fn has_lost_precision(before: Measurement, after: Measurement, ratio: Ratio) -> Bool {
   require before.margins.size <= after.margins.size
-  claim result != after.says_the_same_as(before)
+  claim result != is_lossless(before, after, ratio)
 
   old_span = before.span()
   new_span = after.span()
@@ -362,7 +420,9 @@ fn has_lost_precision(before: Measurement, after: Measurement, ratio: Ratio) -> 
 
   // ± 0.5 has the same bounds as ± 0.50, but says less.
   for at, margin in before.margins {
-    invariant every done in 0..at { after.margins[done].keeps_digits_of(before.margins[done]) }
+    invariant every done in 0..at {
+      has_its_digits(before.margins[done], after.margins[done], ratio)
+    }
 
     if has_lost_digits(margin, after.margins[at], ratio) { return true }
   }
@@ -376,8 +436,12 @@ fn has_changed(before: Number, after: Number, ratio: Ratio) -> Bool {
   not ratio.is_exact(before, after) or after.significant_digits() < before.significant_digits()
 }
 
+spec fn has_its_digits(before: Margin, after: Margin, ratio: Ratio) -> Bool {
+  if ratio.is_one() { after.keeps_digits_of(before) } else { after.keeps_digit_count_of(before) }
+}
+
 fn has_lost_digits(before: Margin, after: Margin, ratio: Ratio) -> Bool {
-  claim result != after.keeps_digits_of(before)
+  claim result != has_its_digits(before, after, ratio)
 
   is_converted = after.is_percent != before.is_percent or not ratio.is_one()
   is_shorter(after.lower, before.lower, is_converted)

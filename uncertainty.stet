@@ -1,11 +1,12 @@
 // Reads measurements such as 1.234(5), 12.3 ± 0.4, 5 +0.2/-0.1 and <0.05 as exact values, and
-// rewrites them in another notation without ever narrowing their bounds.
+// rewrites them in another notation or unit without ever narrowing their bounds.
 
 pub module
 
 must only panic explicitly
 must terminate
 
+import ./factor as factors
 import ./number
 import ./parsing
 import ./precision as rules
@@ -33,6 +34,10 @@ pub type Digits = rules.Digits
 pub type Rewritten = rewriting.Rewritten
 pub type PercentOfZero = rewriting.PercentOfZero
 pub type ConversionError = rewriting.ConversionError
+
+// These two only appear in claims.
+pub type Factor = factors.Factor
+pub type Ratio = factors.Ratio
 
 // Far more digits than any measurement has, and few enough that arithmetic on them is quick.
 pub const default_max_digits = 5_000
@@ -66,7 +71,7 @@ pub fn parse_number(text: Str, max_digits: u32 = default_max_digits) -> Number f
 
 // Reads a unit by itself, such as kN/m².
 pub fn parse_unit(text: Str, words: [Text] = []) -> Unit fails ParseError {
-  claim never panics except ["deep recursion"]
+  claim never panics
 
   parsing.parse_unit(text, words)
 }
@@ -83,11 +88,16 @@ pub fn rewrite(
   exponent: Exponent = :automatic,
   target: Unit? = none,
 ) -> Rewritten fails PercentOfZero | ConversionError {
+  spec is_unconverted = succeeds and target is none
+
   claim never panics except [number.to_place, "deep recursion"]
-  claim if fails { notation == :percent }
+  claim if fails and target is none { notation == :percent }
+
+  // The unit is the one that was asked for, or else the one that it had.
+  claim if succeeds { result.reading.unit() == (target else original.unit()) }
 
   // The new bounds contain the old ones.
-  claim if succeeds {
+  claim if is_unconverted {
     every candidate: Number {
       if original.allows(candidate) { result.reading.allows(candidate) }
     }
@@ -99,27 +109,29 @@ pub fn rewrite(
   }
 
   // A measurement gains no digit in its value, and keeps each of its margins.
-  claim if succeeds and original is :measured(before) {
+  claim if is_unconverted and original is :measured(before) {
     result.reading is :measured(after)
       and after.value.place >= before.value.place
-      and (before.margins.is_empty() or after.keeps_margins_of(before))
+      and (before.margins.is_empty() or after.keeps_margins_of(before, 1, 1))
   }
 
   // The value is rounded once, in the mode that was asked for.
-  claim if succeeds and original is :measured(before) {
-    result.reading is :measured(after) and after.value.is_rounding_of(before.value, rounding)
+  claim if is_unconverted and original is :measured(before) {
+    result.reading is :measured(after) and after.value.is_rounding_of(before.value, rounding, 1, 1)
   }
 
   // A limit's threshold moves outward by less than one in its last digit.
-  claim if succeeds and original is :limit(before) and result.reading is :limit(after) {
+  claim if is_unconverted and original is :limit(before) and result.reading is :limit(after) {
     after.threshold.is_rounding_of(
       before.threshold,
       if before.relation is :below | :at_most { :ceiling } else { :floor },
+      1,
+      1,
     )
   }
 
   // `:decimals` keeps as many as it names, or all that there were.
-  claim if succeeds and precision is :decimals(count) {
+  claim if is_unconverted and precision is :decimals(count) {
     match (original, result.reading) {
       (:measured(before), :measured(after)) => after.value.place == max(before.value.place, -count)
       (:limit(before), :limit(after)) =>
@@ -129,26 +141,49 @@ pub fn rewrite(
   }
 
   // A change of notation alone keeps the value, digit for digit.
-  claim if succeeds and precision == :as_written { result.reading.value() == original.value() }
+  claim if is_unconverted and precision == :as_written {
+    result.reading.value() == original.value()
+  }
 
   // A limit has no value, but its threshold is kept in the same way, and never gains a digit.
-  claim if succeeds and original is :limit(before) and result.reading is :limit(after) {
+  claim if is_unconverted and original is :limit(before) and result.reading is :limit(after) {
     after.threshold.place >= before.threshold.place
       and (precision != :as_written or after == before)
   }
 
   // A result that doesn't say it was rounded has the same value, digit for digit, and bounds.
-  claim if succeeds and not result.is_rounded {
+  claim if is_unconverted and not result.is_rounded {
     result.reading.value() == original.value() and every candidate: Number {
       result.reading.allows(candidate) == original.allows(candidate)
     }
   }
 
   // It says that it was rounded exactly when something moved or a digit was dropped, even a zero.
-  claim if succeeds {
+  claim if is_unconverted {
     match (original, result.reading) {
       (:measured(before), :measured(after)) => result.is_rounded != after.says_the_same_as(before)
       _ => result.is_rounded == (result.reading != original)
+    }
+  }
+
+  // A conversion needs a factor, and its bounds contain the old ones times exactly that.
+  claim if succeeds and target is some(to) {
+    original.unit() is some(from)
+      and from.factor_to(to) is some(factor)
+      and result.reading.contains_conversion_of(original, factor)
+  }
+
+  // It moves the point, and then keeps the same rules on rounding, margins and `is_rounded`, with
+  // what's left of the factor.
+  claim if target is some(to)
+      and original.unit() is some(from)
+      and from.factor_to(to) is some(factor) {
+    moved = original.with_point_moved(factor.exponent, to)
+    rest = rewriting.Format { notation, precision, rounding, exponent, ratio: factor.ratio }
+    if succeeds {
+      rest.is_faithful(moved, result) and rest.is_followed(moved, result.reading)
+    } else {
+      not rest.always_fits()
     }
   }
 

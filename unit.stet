@@ -2,6 +2,7 @@
 
 import big { Integer }
 import ./factor { Factor }
+import ./number { to_place }
 
 // A unit such as kN/m², which prints as it was spelled. `==` tells µm from um.
 pub type Unit { spelling: Text, terms: List<Term> }
@@ -45,7 +46,7 @@ internal fn Unit.factor_to(self, target: Unit) -> Factor? {
     if power > 0 { numerator = numerator.mul(size) } else { denominator = denominator.mul(size) }
   }
 
-  Factor.new(numerator, denominator, quotient.sum(term => term.exponent()))
+  Factor.new(numerator, denominator, to_place(quotient.sum(term => term.exponent())))
 }
 
 fn is_dimensionless(terms: [Term]) -> Bool {
