@@ -165,9 +165,6 @@ pub proof fn margin_adds_to_bounds(whole: Measurement, others: Measurement, at: 
     others.value == whole.value
   claim whole.lowest() == others.lowest() + whole.margins[at].lower_offset(whole.value)
   claim whole.highest() == others.highest() + whole.margins[at].upper_offset(whole.value)
-
-  sum_without(whole.margins, at, margin => margin.lower_offset(whole.value))
-  sum_without(whole.margins, at, margin => margin.upper_offset(whole.value))
 }
 
 // Returns the position of the margin whose sides are furthest apart, or the first of several.
@@ -340,6 +337,8 @@ pub proof fn conversion_takes_two_steps(
     (:measured(before), :measured(middle), :measured(after)) => {
       moving_multiplies_bounds(before, middle, factor.exponent)
       order_carries_over(before.lowest(), middle.lowest(), after.lowest(), factor)
+
+      // The upper bound holds for the same reason.
       order_carries_over(before.highest(), middle.highest(), after.highest(), factor)
     }
     (:limit(before), :limit(middle), :limit(after)) => {
@@ -458,8 +457,6 @@ fn Margin.with_point_moved(self, exponent: Position) -> Margin {
   claim result.is_moved_from(self, exponent)
 
   if @is_percent { return self }
-  proof moving_multiplies(@lower.coefficient.value(), @lower.place, exponent)
-  proof moving_multiplies(@upper.coefficient.value(), @upper.place, exponent)
   Margin {
     ..self,
     lower: @lower.with_point_moved(exponent),

@@ -263,15 +263,7 @@ fn Format.fit_around(self, original: Measurement, center: Center) -> Measurement
     upper: own.upper.at_least(wanted.upper.subtract(reached.upper)),
   }
 
-  widest = @fit_margin(original.margins[at], needed, center)
-  prove widest.covers(
-    center.value,
-    original.margins[at],
-    original.value,
-    @ratio.times(),
-    @ratio.over(),
-  )
-  margins.insert(at, widest)
+  margins.insert(at, @fit_margin(original.margins[at], needed, center))
   fitted = Measurement { value: center.value, margins, unit: original.unit }
   proof margin_adds_to_bounds(fitted, others, at)
   fitted
