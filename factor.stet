@@ -59,6 +59,7 @@ internal fn Ratio.old_to_new(self, number: Number, place: Int, rounding: Round) 
   claim if rounding == :ceiling { result.exact() * @over() >= number.exact() * @times() }
   claim if rounding == :floor { result.exact() * @over() <= number.exact() * @times() }
 
+  if @is_one() { return number.rounded(place, rounding) }
   @common_to_new(number.times(@numerator), place, rounding)
 }
 
@@ -71,5 +72,6 @@ internal fn Ratio.first_digits(self, number: Number) -> Number {
 internal fn Ratio.is_exact(self, before: Number, after: Number) -> Bool {
   claim result == (after.exact() * @over() == before.exact() * @times())
 
+  if @is_one() { return before == after or before.compare(after) == 0 }
   before.times(@numerator).compare(after.times(@denominator)) == 0
 }

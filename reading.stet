@@ -45,13 +45,14 @@ pub data Bound { value: Number, is_inclusive: Bool }
 // Two exact numbers, with everything in between.
 internal data Span { lower: Number, upper: Number }
 
-internal fn Span.times(self, count: Integer) -> Span {
+internal fn Span.times(take self, count: Integer) -> Span {
   claim result.lower.exact() == @lower.exact() * count.value()
   claim result.upper.exact() == @upper.exact() * count.value()
   claim if count.value() > 0 and @lower.exact() <= @upper.exact() {
     result.lower.exact() <= result.upper.exact()
   }
 
+  if count.to_int() == 1 { return self }
   Span { lower: @lower.times(count), upper: @upper.times(count) }
 }
 
