@@ -177,3 +177,17 @@ test "a conversion that fails says why" {
     "the factor isn't a power of ten, so the precision has to fix a last place, as :decimals does",
   ]
 }
+
+test "the longest numbers that are allowed can be converted to the most decimals" {
+  text = "{"7".repeat(2_500)}.{"3".repeat(2_500)}e0 mm ± 1e-4999 ± {"9".repeat(5_000)}%"
+  result = rewrite(parse_with_units(text), :plus_minus, :decimals(32_767), target: parse_unit("in"))
+  expect result.reading.value()?.place == -32_767
+  expect parse_with_units(result.text, max_digits: 50_000) == result.reading
+}
+
+test "a unit may have any number of symbols, and take a number past max_digits" {
+  reading = parse_with_units("1 m{" Tm^9 fm^-9".repeat(1_000)}")
+  result = rewrite(reading, :plus_minus, :value_digits(3), target: parse_unit("in"))
+  expect result.text == "(3.94 ± 0.01)e243001 in" and result.is_rounded
+  expect parse_with_units(result.text, max_digits: 250_000) == result.reading
+}

@@ -136,6 +136,14 @@ test "a margin's own unit is converted exactly" {
   check_read("5eV±2meV", "5 ± 0.002", "eV")
 }
 
+test "a margin's unit can't take it past max_digits" {
+  expect parse_with_units("1 m ± 1 mm", max_digits: 4) succeeds
+  expect parse_with_units("1 m ± 1 mm", max_digits: 3) fails ParseError {
+    problem: :too_many_digits(3),
+    offset: 9,
+  }
+}
+
 test "a margin's unit may only differ in its prefixes" {
   text = each(
     "1 in ± 0.1 mm",
