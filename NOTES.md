@@ -2,7 +2,7 @@
 
 ## Open questions about the spec
 - **May a unit start with its `/`, as in `72 /min`?** It's refused, since a `/` is taken to join two symbols. Write `min⁻¹`.
-- **What is `12.3 ± 0.4 %/h`?** It's refused, since that `%` may be the margin's. `(12.3 ± 0.4) %/h` and `12.3 %/h ± 0.4 %/h` are read. In `100 ± 5% Ω` the margin is a percentage.
+- **What is `12.3 ± 0.4 %/h`?** It's refused, since that `%` may be the margin's. `(12.3 ± 0.4) %/h` and `12.3 %/h ± 0.4 %/h` are read. But with a space the margin is a percentage, as in `100 ± 5% Ω`, so `0.5 ± 0.1 % K⁻¹` is 0.5 K⁻¹ ± 0.1%, whatever its writer meant. The alternative is to refuse both.
 - **May each side of a margin have a unit, as in `25 mm +0.2 mm/-0.1 mm`?** It's refused, since the ticket only puts one at a margin's end, where it covers both sides. A margin in parentheses can't have one either.
 - **How many digits has a percentage, after a factor that isn't a power of ten?** It has no unit to convert, so its digits follow the margin as it was written, and aren't endless: `1.250 ± 0.005 in` at three margin digits is `(31.750 ± 0.4%) mm`, and not `0.400%`.
 

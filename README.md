@@ -1,5 +1,5 @@
 # uncertainty
-A Stet package that reads `1.234(5)`, `12.3 ± 0.4`, `5 +0.2/-0.1` and `<0.05` as exact decimals, with their bounds and the digits that were written, and rewrites them in another notation. When a rewrite has to round, the new bounds contain the old ones, and the result says that it was rounded.
+A Stet package that reads `1.234(5)`, `12.3 ± 0.4`, `5 +0.2/-0.1` and `<0.05` as exact decimals, with their bounds and the digits that were written, and rewrites them in another notation or unit. When a rewrite has to round, the new bounds contain the old ones, and the result says that it was rounded.
 
 Add it with `stet add DIR lab/uncertainty`, where DIR is this folder. demo/main.stet is a program to start from.
 
@@ -37,16 +37,16 @@ fn main() {
 | An exponent on each number | `1.23e-5 ± 4e-7` |
 | A limit | `<0.05`, `<=0.05`, `≤0.05`, `>3e8`, `>=3`, `≥3` |
 
-Units and digit separators are refused, so strip them first. So are `12.3 ± 0.4e3` and `1.23e-2(0.04)`, whose exponent may or may not be shared. A number may have 5,000 digits when written without an exponent, unless you pass another `max_digits`.
+Units are refused, unless you call `parse_with_units`. Digit separators always are, and so are `12.3 ± 0.4e3` and `1.23e-2(0.04)`, whose exponent may or may not be shared. A number may have 5,000 digits when written without an exponent, unless you pass another `max_digits`.
 
-**A label is never interpreted.** `5 ± 2 (ppm)` is `5 ± 2` with the label `ppm`, so strip a unit in parentheses too. A label that looks like an exponent, such as `(x10^3)`, is refused, but `(times 1000)` is just a label.
+**A label is never interpreted.** `5 ± 2 (ppm)` is `5 ± 2` with the label `ppm`, and has no unit. A label that looks like an exponent, such as `(x10^3)`, is refused, but `(times 1000)` is just a label.
 
 - `reading.bounds()` gives the exact bounds, and `bounds.has(number)` tests a number against them. **Several margins add up as a worst case,** and not in quadrature. A limit is unbounded on one side, and a bare number is its own bounds.
 - A `Number` is `coefficient` × 10^`place`, and has `significant_digits()`, `compare`, `add` and `subtract`. `==` tells `1.20` from `1.2`, but not `1.234(5)` from `1.234 ± 0.005`.
 - To build a reading from your own data, use `parse_number`, `Margin.symmetric` and the records `Measurement`, `Margin` and `Limit`.
 
 ## Rewriting
-`rewrite(reading, notation, precision, rounding, exponent)` returns the new `text`, the `reading` that it stands for, and `is_rounded`. The last three arguments may be left out.
+`rewrite(reading, notation, precision, rounding, exponent, target)` returns the new `text`, the `reading` that it stands for, and `is_rounded`. The last four arguments may be left out.
 
 | Notation | `5.0 +0.2/-0.1` becomes | `200 ± 3` becomes |
 |-|-|-|
@@ -67,11 +67,51 @@ Units and digit separators are refused, so strip them first. So are `12.3 ± 0.4
 - `rounding` is any of Stet's `Round` modes, and `:half_even` by default. It's for the value alone. Margins and limits always go outward, and a margin also covers the distance that the value moved, so it's often one unit more than ordinary rounding would give.
 - The last two rules are applied once more to the rounded margins, so `:particle_data_group` takes `± 0.351` past `± 0.36` to `± 0.4`.
 - `exponent` is `:automatic`, `:plain`, `:scientific` or `:engineering`.
-- The value never gains a digit, so `1.2 ± 0.05` in parentheses is `1.2(0.05)`, and `1.2e3` never becomes `1200`.
+- Except in a conversion, the value never gains a digit, so `1.2 ± 0.05` in parentheses is `1.2(0.05)`, and `1.2e3` never becomes `1200`.
 - `:percent` fails with `PercentOfZero` if the value is zero, or rounds to zero, and has a margin to cover.
 
+## Units
+`parse_with_units(text)` reads all that `parse` does, and a unit too. `reading.unit()` returns it, or none, and the reading's numbers and bounds are in that unit. `parse_unit(text)` reads one by itself, for a `target` or for the `unit` of a `Measurement` or a `Limit`.
+
+```stet
+import lab/uncertainty { parse_unit, parse_with_units, rewrite }
+
+fn main() {
+  mass = parse_with_units("100.02147 g ± 0.35 mg")
+  Console.print(rewrite(mass, :parentheses).text)  // 100.02147(35) g
+
+  bore = parse_with_units("1.250 ± 0.005 in")
+  metric = rewrite(bore, :plus_minus, :decimals(3), target: parse_unit("mm"))
+  Console.print("{metric.text} {metric.is_rounded}")  // (31.750 ± 0.127) mm false
+}
+```
+
+A unit is symbols joined by `·` or spaces, each with an optional power from -9 to 9, as in `m^-2` or `m⁻²`. A `/` may come before the last. Case matters, and `5 mm min` is refused, since it's a limit.
+
+| Symbols | Prefixes |
+|-|-|
+| m, g, s, A, K, mol, Hz, N, Pa, J, W, V, Ω, F, L, eV, bar | f, p, n, µ (or μ or u), m, c, d, da, h, k, M, G, T |
+| in, ft, lb, min, h, °C, %, ppm, ppb | None |
+| Your own words, as in `parse_with_units(text, ["NTU"])` and `parse_unit(text, ["NTU"])` | None |
+
+- The unit comes at the end, as in `12.3 ± 0.4 mm`, `12.3(4)mm` and `<0.05 mg/L`, or after the value, as in `25 mm +0.2/-0.1` and `100 Ω ± 5%`.
+- If it's after the value, every margin that isn't a percentage ends in a unit too, or none does. Those may differ from the value's in their prefixes, and are converted exactly.
+- `12.3 ± 0.4%` has a percentage margin and no unit. In `(12.3 ± 0.4)%`, `12.3(4)%` and `<5%` the sign is the unit. `12.3% ± 0.4%` is refused.
+- A rewrite writes the unit once, at the end, as it was spelled: `(100 ± 5%) Ω`. `==` compares that spelling too.
+
+### Converting
+With a `target`, `rewrite` converts by the exact defined factor.
+- **A power of ten only moves the point,** which isn't rounding. The precision then applies as usual, in the new unit.
+- **Any other factor needs a precision that fixes a last place.** It's applied to the exact converted numbers as if their digits were endless, so a value or a limit may gain some. `is_rounded` says whether the value or the bounds moved, or a number lost significant digits.
+
+| `ConversionError` | When |
+|-|-|
+| `:no_unit` | The reading has no unit. |
+| `:different_dimensions` | The SI dimensions differ. %, ppm and ppb have none. °C and each of your words is its own, so °C doesn't convert to K. |
+| `:no_last_place` | The factor isn't a power of ten, and the precision is `:as_written`, or counts the digits of a zero or of no margin. |
+
 ## What's proved
-For every reading and every choice of options:
+For every reading and every choice of options, with no `target`:
 - `bounds()` allows exactly the numbers that the value and its margins, or the limit, allow. Adding, subtracting and comparing numbers is exact.
 - The bounds of a rewritten reading contain the old ones.
 - A limit is rewritten as a limit with the same relation, and has no value. Its threshold moves outward by less than one in its last digit, never ends at a finer place, and with `:as_written` is the same. A measurement stays a measurement.
@@ -79,21 +119,32 @@ For every reading and every choice of options:
 - With `:decimals(n)`, a value or a threshold keeps n decimals, or all that it had if that's fewer.
 - Each margin keeps its position and its label, and is no narrower on either side.
 - `is_rounded` is true exactly when the value, its digits or the bounds changed, or a threshold or either side of a margin lost a digit, even a zero. For a margin that becomes a percentage or stops being one, that counts the significant digits of each side that isn't zero.
+- The unit is kept, and a reading without one doesn't gain one.
 - Only `:percent` can fail.
 
+With a `target`, these hold for the factor that was found for the two units. Finding it is only tested.
+- The result has the target's unit, and there's no result unless the reading has a unit and a factor was found.
+- The new bounds contain the old ones times exactly that factor. A limit keeps its relation, and a measurement stays a measurement.
+- If it was found to be a power of ten, each number's point moves by that much, with the same digits, and percentages don't change. The rules above then hold of that reading.
+- Otherwise the value is the exact converted one rounded once, in the chosen mode, and a threshold moves outward by less than one in its last digit. Each margin keeps its position and label, and is no narrower than its exact conversion. `:as_written` fails. `:decimals(n)` gives the value or threshold exactly n decimals, and can only fail with `:percent`.
+- `is_rounded` is then true exactly when the value, the threshold or the bounds aren't the exact converted ones, or a number has fewer significant digits than it had. A side of a margin that comes out as zero isn't counted.
+
 And for every call:
-- It ends. For the parser's loop over margins, that's because it checks on each pass that it has moved.
-- No text makes `parse` or `parse_number` panic.
+- It ends. For the parser's loops over margins and symbols, that's because they check on each pass that they have moved.
+- No text makes `parse`, `parse_with_units`, `parse_number` or `parse_unit` panic.
 - No index, sum or conversion in the package can panic. `rewrite` and `bounds()` have one deliberate panic, for a number whose last digit would be more than 2^55 places from its point.
 
 Where the proofs stop:
-- The first list is about the `reading` in a result, and not its `text`. It covers the calls that return.
+- The first two lists are about the `reading` in a result, and not its `text`. They cover the calls that return.
 - They rely on the claims of Stet's big integers, and don't cover running out of memory, or of stack inside those.
-- They don't limit time. `max_digits` only applies to parsing, so a reading that you build with places a billion apart needs a billion digits.
+- They don't limit time. `max_digits` only applies to parsing, so a reading that you build with places a billion apart needs a billion digits. A conversion may need tens of digits for each byte of its units.
 
 ## What's only tested
 - That `parse` reads a text correctly or refuses it. Each spelling of a sign or a superscript has a test, and generated texts with every form of margin and exponent are compared digit for digit with a model in plain integers. Other generated texts check that an exponent is refused where it could mean two things, or would be taken for a label.
-- That a result's `text` is in the chosen notation, and reads back as its `reading`. That's tried on those texts and on readings built by hand.
+- That a unit is read correctly or refused, and that a margin's own unit is converted. Each symbol is tried with each prefix, and generated texts check that asking for units changes no other reading.
+- That each symbol has the right size and dimension, that different dimensions are refused, and that a power of ten is recognized. Each symbol is compared with its definition.
+- That a conversion has just the digits that its rule asks for, and that `:no_last_place` is given exactly when the rule fixes none. Generated readings are compared with a model in exact fractions, digit for digit except in a percentage.
+- That a result's `text` is in the chosen notation, and reads back as its `reading`, unit and all. That's tried on those texts and on readings built by hand.
 - That the rules which count significant digits keep as many as were asked for, that margins end where the rule says, and that they're widened no more than they must be.
 - That a change to `:parentheses`, `:plus_minus` or `:lopsided` alone rounds nothing, and that `:percent` only fails on a value that is or rounds to zero.
 - That numbers at the furthest places that `Number.new` allows don't reach the deliberate panic. Parsing stays within 2^32 places of the point.

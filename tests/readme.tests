@@ -1,7 +1,8 @@
 // The examples in README.md.
 
 import uncertainty {
-  Margin, Measurement, Notation, Precision, Reading, parse, parse_number, rewrite,
+  Margin, Measurement, Notation, Precision, Reading, parse, parse_number, parse_unit,
+  parse_with_units, rewrite,
 }
 
 test "each listed spelling has the bounds that it should" {
@@ -52,6 +53,16 @@ test "a reading can be built from its numbers" {
   margin = Margin.symmetric(parse_number("4e-05"), label: "fit")
   reading = Reading.measured(Measurement { value: parse_number("1.00000"), margins: [margin] })
   expect rewrite(reading, :parentheses).text == "1.00000(4)(fit)"
+}
+
+test "the example with units" {
+  mass = parse_with_units("100.02147 g ± 0.35 mg")
+  expect mass.unit() == parse_unit("g")
+  expect rewrite(mass, :parentheses).text == "100.02147(35) g"
+
+  bore = parse_with_units("1.250 ± 0.005 in")
+  metric = rewrite(bore, :plus_minus, :decimals(3), target: parse_unit("mm"))
+  expect "{metric.text} {metric.is_rounded}" == "(31.750 ± 0.127) mm false"
 }
 
 test "the longest numbers that are allowed can be rewritten" {
