@@ -1,21 +1,19 @@
 # Notes
 
 ## Open questions about the spec
-- **May a unit start with its `/`, as in `72 /min`?** It's refused, since a `/` is taken to join two symbols. Write `min⁻¹`.
-- **What is `12.3 ± 0.4 %/h`?** It's refused, since that `%` may be the margin's. `(12.3 ± 0.4) %/h` and `12.3 %/h ± 0.4 %/h` are read. But with a space the margin is a percentage, as in `100 ± 5% Ω`, so `0.5 ± 0.1 % K⁻¹` is 0.5 K⁻¹ ± 0.1%, whatever its writer meant. The alternative is to refuse both.
-- **May each side of a margin have a unit, as in `25 mm +0.2 mm/-0.1 mm`?** It's refused, since the ticket only puts one at a margin's end, where it covers both sides. A margin in parentheses can't have one either.
-- **How many digits has a percentage, after a factor that isn't a power of ten?** It has no unit to convert, so its digits follow the margin as it was written, and aren't endless: `1.250 ± 0.005 in` at three margin digits is `(31.750 ± 0.4%) mm`, and not `0.400%`.
+- **What becomes of a percentage margin between °C and K?** The ticket doesn't say. Keeping the percentage would move the bounds, and from K to °C would usually narrow them. So it keeps its size in degrees: `20.0 °C ± 5%` is `(293.15 ± 1.0) K`. `:percent` then starts from that plain margin and its digits, and gives `(293.15 ± 0.35%) K`, rounded.
 
 ## Rules that must always hold
 1. What I wrote is what I get: the value and each margin are exact, and `1.20` isn't `1.2`.
 2. A limit never turns into a measured value, or into a limit on the other side.
 3. After a rewrite, the new bounds contain the old ones, or their exact conversion if the unit changed.
-4. If a rewrite changed my value or its bounds, or dropped a digit from my value or a margin, even a zero, the result says that it was rounded. Moving the point for a new unit is no change. After any other factor, it says so exactly when the value or the bounds moved from their exact conversion, or a number lost significant digits.
-5. A rewrite never gives my value or my limit a digit that I didn't write, unless it converts by a factor that isn't a power of ten. It never drops, relabels or narrows a margin.
+4. If a rewrite changed my value or its bounds, or dropped a digit from my value or a margin, even a zero, the result says that it was rounded. Moving the point for a new unit is no change, and nor is the 273.15 between °C and K, even if it leaves fewer significant digits. After any other factor, it says so exactly when the value or the bounds moved from their exact conversion, or a number lost significant digits.
+5. A rewrite never gives my value or my limit a digit that I didn't write, unless it converts between °C and K, or by a factor that isn't a power of ten. It never drops, relabels or narrows a margin.
 6. The text of a rewrite reads back as exactly the reading that came with it, unit and all.
 7. Text that's malformed or could mean two things is refused, and never guessed at.
 8. No text makes parsing panic or loop forever.
 9. A unit is never dropped or guessed, and never changes unless the numbers change to match.
+10. A value or a limit that's converted as written from °C to K and back is the same temperature.
 
 ## Other rules
 - The zeros in `1200` are significant, since they were written. `1.2e3` has two digits.
@@ -36,8 +34,14 @@
 - On a limit, the precision rules count the digits of its threshold. On a bare number, those that count a margin's digits do nothing, or fail if a conversion needs a last place.
 - A rewrite isn't held to `max_digits`, so reading back a number that was close to it, or was converted to thousands of digits, may need a larger one.
 - Spaces may stand around a unit's `·` or `/`, but not in or before a power. `min` after a space is refused even with a power, so write `L/min` or `L·min⁻¹`.
+- A unit can't start with its `/`, so `72 /min` is refused. Write `min⁻¹`.
 - `Ω` is the Greek letter U+03A9 and `·` is U+00B7. Their look-alikes are refused in a unit.
 - A listed word that's already a symbol keeps its usual meaning. One that starts like a number or an exponent, or holds a space, a sign, a parenthesis, a power, `·` or `/`, is never matched.
 - A margin's unit has the value's symbols and powers in the same order, however they're spelled, so `5 m/s ± 2 mm·s⁻¹` is read.
+- A margin's unit comes at its end, and covers both sides, so `25 mm +0.2 mm/-0.1 mm` is refused. A margin in parentheses can't have one.
+- A percentage margin can't be followed directly by the unit, even if it ends in a zero with no `%`, as in `100 +80%/-0 nF`. A label, a closing parenthesis or a shared exponent between them settles it.
+- A `%` that starts a longer unit isn't a margin's in `12.3 %/h ± 0.4 %/h`, or in a listed word such as `%RH`. `12.3 ± 0.4 %/h` is refused.
 - An exponent can't come straight after a unit, as in `5 mm × 10³`.
 - After a factor that isn't a power of ten, a zero ends at the rule's place like any other number, and has no significant digits to lose.
+- After such a factor, a percentage's digits follow the margin as it was written, and aren't endless: `1.250 ± 0.005 in` at three margin digits is `(31.750 ± 0.4%) mm`.
+- °C or K is alone if it's the only symbol and its power is 1, so `K¹` converts to °C, and `K·m/m` doesn't.
