@@ -97,6 +97,7 @@ A unit is symbols joined by `·` or spaces, each with an optional power from -9 
 - The unit comes at the end, as in `12.3 ± 0.4 mm`, `12.3(4)mm` and `<0.05 mg/L`, or after the value, as in `25 mm +0.2/-0.1` and `100 Ω ± 5%`.
 - If it's after the value, every margin that isn't a percentage ends in a unit too, or none does. Those may differ from the value's in their prefixes, and are converted exactly.
 - `12.3 ± 0.4%` has a percentage margin and no unit. In `(12.3 ± 0.4)%`, `12.3(4)%` and `<5%` the sign is the unit. `12.3% ± 0.4%` is refused.
+- A percentage margin can't be followed directly by the unit, since `0.5 ± 0.1 % K⁻¹` may mean `(0.5 ± 0.1%) K⁻¹` or `(0.5 ± 0.1) % K⁻¹`. So `100 ± 5% Ω` is refused too. Write `100 Ω ± 5%`, `(100 ± 5%) Ω` or `100 ± 5% (tol) Ω`.
 - A rewrite writes the unit once, at the end, as it was spelled: `(100 ± 5%) Ω`. `==` compares that spelling too.
 
 ### Converting

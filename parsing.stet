@@ -29,6 +29,7 @@ pub type Problem =
   | ambiguous_percent
   | mixed_units
   | different_margin_unit
+  | percent_before_unit
 
 pub ParseError is Shown {
   fn text(self) -> Text {
@@ -54,6 +55,8 @@ pub ParseError is Shown {
         "write (12.3 ± 0.4) % if this sign is the unit, or (12.3 ± 0.4%) % if it isn't"
       :mixed_units => "every margin that isn't a percentage must have a unit, or none"
       :different_margin_unit => "a margin's unit may only differ from the value's in its prefixes"
+      :percent_before_unit =>
+        "write (0.5 ± 0.1%) K⁻¹ if the margin is a percentage, or (0.5 ± 0.1) % K⁻¹ if it isn't"
     }
 
     "at byte {@offset}: {message}"
@@ -165,6 +168,7 @@ fn Parser.measurement(edit self) -> Measurement {
     unread = @scanner.remaining()
   }
 
+  after_margins = @next_offset()
   if is_grouped {
     // In accounts, (1.23) is a negative number.
     if margins.is_empty() { fail @error(:expected_margin) }
@@ -176,8 +180,24 @@ fn Parser.measurement(edit self) -> Measurement {
 
   unscaled = Measurement { value: value.number, margins }
   var measurement = if @own_exponents > 0 { unscaled } else { @with_shared_exponent(unscaled) }
-  measurement.unit = value_unit else @unit()
+  measurement.unit = value_unit else @final_unit(measurement.margins, after_margins)
   measurement
+}
+
+// Reads the unit that may end a measurement. `after_margins` is where the text after them starts.
+fn Parser.final_unit(edit self, margins: [Margin], after_margins: Size) -> Unit? {
+  start = @next_offset()
+  unit = try @unit()
+
+  // The % of 0.5 ± 0.1 % K⁻¹ may be the margin's or the unit's.
+  if start == after_margins
+      and margins.last() is some(last)
+      and last.is_percent
+      and last.label is none {
+    fail ParseError { problem: :percent_before_unit, offset: start }
+  }
+
+  unit
 }
 
 // Reads the unit that a margin may end in, and converts the margin to the value's.

@@ -39,7 +39,7 @@ test "a unit at the end covers everything, with or without a space" {
     "12.3(4)",
     "25 +0.2/-0.1",
     "25 +0.1/0",
-    "100 ± 5%",
+    "(100 ± 5%)",
     "(1.23 ± 0.04)e-5",
     "1.23(4)e-5",
     "1.2e3 ± 4e1",
@@ -65,6 +65,37 @@ test "a percent sign that may be the margin's or the start of a unit is refused"
   unit = each("%/h", "%·h", "%²")
   expect parse_with_units("12.3 ± 0.4 {unit}") fails ParseError { .. }
   check_read("(12.3 ± 0.4) {unit}", "12.3 ± 0.4", unit)
+}
+
+test "a percentage margin can't be followed directly by the unit" {
+  text = each("0.5 ± 0.1 % K⁻¹", "100 ± 5% Ω", "100 +80/-20% nF", "100 +80%/-0 nF")
+  expect parse_with_units(text) fails ParseError { problem: :percent_before_unit, .. }
+}
+
+test "no spacing, unit or earlier margin lets the unit follow a percentage" {
+  figures = each("100 ± 5", "4.7e3 ± 10", "100 +80% -20", "100(2) ± 5", "100 ± 1% (a) ± 5")
+  unit = each("mm", "eV", "mg/L", "min", "m^3 kg^-1 s^-2", "°C", "%", "NTU")
+  start = "{figures}{each("", " ")}%{each("", " ", "\u{202f}")}"
+  expect parse_with_units(start + unit, ["NTU"]) fails ParseError {
+    problem: :percent_before_unit,
+    offset: start.size,
+  }
+}
+
+test "a label or a parenthesis settles whose the percent sign is" {
+  reading = parse_with_units(each("100 Ω ± 5%", "(100 ± 5%) Ω", "100 ± 5% (tol) Ω"))
+  expect reading.unit() == parse_unit("Ω")
+  expect "{reading.bounds()}" == "[95, 105]"
+
+  drift = parse_with_units("(0.5 ± 0.1) % K⁻¹")
+  expect drift.unit() == parse_unit("% K⁻¹")
+  expect "{drift.bounds()}" == "[0.4, 0.6]"
+  check_read("(0.5 ± 0.1%) K⁻¹", "0.5 ± 0.1%", "K⁻¹")
+}
+
+test "the unit may follow an exponent or a plain margin that comes after a percentage" {
+  figures = each("4.7 ± 10% × 10³", "4.7 ± 10%e3", "100 ± 5% ± 2")
+  check_read("{figures} Ω", figures, "Ω")
 }
 
 test "a label stays a label" {
@@ -201,21 +232,25 @@ test "each refusal of a unit says where and why" {
     ),
     ("5 g +-1 +-2 g", "at byte 12: every margin that isn't a percentage must have a unit, or none"),
     ("5 g +-1 lb", "at byte 8: a margin's unit may only differ from the value's in its prefixes"),
+    (
+      "5 +-1% g",
+      "at byte 7: write (0.5 ± 0.1%) K⁻¹ if the margin is a percentage, or (0.5 ± 0.1) % K⁻¹ if it isn't",
+    ),
   )
 
   expect ("{parse_with_units(text)}" catch e { "{e}" }) == message
 }
 
 test "the unit is written once, at the end, outside any margins" {
-  expect rewritten("100 ± 5%Ω", :percent) == "(100 ± 5%) Ω"
-  expect rewritten("4.7e3 ± 10% Ω", :percent) == "(4.7e3 ± 10%) Ω"
+  expect rewritten("100Ω ± 5%", :percent) == "(100 ± 5%) Ω"
+  expect rewritten("4.7e3 Ω ± 10%", :percent) == "(4.7e3 ± 10%) Ω"
   expect rewritten("12.3(4)um") == "(12.3 ± 0.4) um"
   expect rewritten("12.3(4)mm", :lopsided) == "(12.3 +0.4/-0.4) mm"
   expect rewritten("25.0 +0.2/-0.1 mm", :parentheses) == "25.0(+2/-1) mm"
   expect rewritten("1.23(4)e-5 kg") == "(1.23 ± 0.04)e-5 kg"
   expect rewritten("5eV") == "5 eV"
   expect rewritten("<0.05mg/L") == "<0.05 mg/L"
-  expect "{parse_with_units("100 ± 5% Ω")}" == "(100 ± 5%) Ω"
+  expect "{parse_with_units("100 Ω ± 5%")}" == "(100 ± 5%) Ω"
 }
 
 test "a unit changes no number in a rewrite, and reads back" (
