@@ -1,4 +1,4 @@
-// The exact factor that takes a number from one unit to another.
+// The exact factor or shift that takes a number from one unit to another.
 
 import big { Integer }
 import ./number { Number, Place, Position }
@@ -19,6 +19,9 @@ internal fn Factor.new(numerator: Integer, denominator: Integer, exponent: Place
 
   Factor { exponent, ratio: Ratio { numerator, denominator } }
 }
+
+// A change to a scale with another zero. The point moves by `exponent`, and then `offset` is added.
+pub data Shift { exponent: Position, offset: Number }
 
 // A number times a ratio may never end. So sums and comparisons are made in a common unit, with old
 // numbers times the numerator and new ones times the denominator. Only rounding divides.

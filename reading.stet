@@ -465,6 +465,24 @@ fn Margin.with_point_moved(self, exponent: Position) -> Margin {
   }
 }
 
+// Returns the reading with `offset` added to its value or threshold. Each margin keeps its size, so
+// a percentage of the old value becomes a plain margin.
+internal fn Reading.with_offset(self, offset: Number) -> Reading {
+  match self {
+    :measured(measurement) => :measured(Measurement {
+      value: measurement.value.add(offset),
+      margins: measurement.margins.map(margin => margin.as_plain(measurement.value)),
+      unit: measurement.unit,
+    })
+    :limit(limit) => :limit(Limit { ..limit, threshold: limit.threshold.add(offset) })
+  }
+}
+
+fn Margin.as_plain(self, value: Number) -> Margin {
+  offsets = @offsets(value)
+  Margin { lower: offsets.lower, upper: offsets.upper, label: @label }
+}
+
 // Returns the exact bounds. Several margins add up, and a limit is bounded on one side only.
 pub fn Reading.bounds(self) -> Bounds {
   claim never panics except [number.to_place, "deep recursion"]

@@ -116,12 +116,19 @@ internal fn rewrite(original: Reading, format: Format) -> Rewritten {
 
 internal fn convert(original: Reading, target: Unit, format: Format) -> Rewritten {
   unit = original.unit() else fail ConversionError.no_unit
-  factor = unit.factor_to(target) else fail ConversionError.different_dimensions
+  factor = unit.factor_to(target) else return convert_temperature(original, unit, target, format)
   spec whole = factor
   moved = original.with_point_moved(factor.exponent, target)
   rewritten = rewrite(moved, Format { ..format, ratio: factor.ratio })
   proof conversion_takes_two_steps(original, moved, rewritten.reading, whole)
   rewritten
+}
+
+// The shift is exact, so any rounding is measured from the shifted reading.
+fn convert_temperature(original: Reading, unit: Unit, target: Unit, format: Format) -> Rewritten {
+  shift = unit.shift_to(target) else fail ConversionError.different_dimensions
+  moved = original.with_point_moved(shift.exponent, target)
+  rewrite(moved.with_offset(shift.offset), format)
 }
 
 fn Format.fit_limit(self, original: Limit) -> Limit {

@@ -1,8 +1,8 @@
 // Units, the symbols that they're made of, and the factors between them.
 
 import big { Integer }
-import ./factor { Factor }
-import ./number { to_place }
+import ./factor { Factor, Shift }
+import ./number { Number, to_place }
 
 // A unit such as kN/m², which prints as it was spelled. `==` tells µm from um.
 pub type Unit { spelling: Text, terms: List<Term> }
@@ -49,6 +49,26 @@ internal fn Unit.factor_to(self, target: Unit) -> Factor? {
   Factor.new(numerator, denominator, to_place(quotient.sum(term => term.exponent())))
 }
 
+// Returns what takes a temperature to `target`, if one unit is °C alone and the other is K alone.
+internal fn Unit.shift_to(self, target: Unit) -> Shift? {
+  zero_celsius = Number.new(Integer.from_int(27_315), -2)
+  if @is_celsius() {
+    exponent = -(try target.kelvin_prefix())
+    return Shift { exponent, offset: zero_celsius.with_point_moved(exponent) }
+  }
+
+  if not target.is_celsius() { return none }
+  Shift { exponent: try @kelvin_prefix(), offset: zero_celsius.negated() }
+}
+
+fn Unit.is_celsius(self) -> Bool { @terms == [Term { base: :word(celsius) }] }
+
+// Returns the prefix of a unit that's K alone, or none for any other.
+fn Unit.kelvin_prefix(self) -> Prefix? {
+  [term] = @terms else return none
+  if term.base == :symbol(:kelvin) and term.power == 1 { term.prefix } else { none }
+}
+
 fn is_dimensionless(terms: [Term]) -> Bool {
   for dimension in 0..6 {
     if terms.sum(term => term.si_power(dimension)) != 0 { return false }
@@ -84,8 +104,11 @@ internal type Prefix = Int where -15 <= it <= 12
 
 internal type Power = Int where -9 <= it <= 9
 
-// A word converts to nothing but itself.
+// No factor takes a word to anything but itself.
 internal type Base = symbol(Symbol) | word(Text)
+
+// °C counts as a word, since no factor takes it to K.
+const celsius = "°C"
 
 // A symbol's exact size in SI units is `size` × 10^`place`. `si` is its powers of m, kg, s, A, K
 // and mol.
@@ -147,7 +170,6 @@ internal fn look_up(spelling: Str, words: [Text]) -> Term? {
     }
   }
 
-  // °C counts as a word, since no factor takes it to K.
-  if spelling != "°C" and not words.any(word => word == spelling) { return none }
+  if spelling != celsius and not words.any(word => word == spelling) { return none }
   Term { base: :word(spelling) }
 }

@@ -153,11 +153,11 @@ test "a conversion needs a unit of the same dimension" {
   expect converted("12.3 ± 0.4%", "ppm") fails ConversionError.no_unit
   expect converted("12.3 ± 0.4 (mm)", "mm") fails ConversionError.no_unit
   expect converted("<0.050 mg/L", "ppm") fails ConversionError.different_dimensions
-  expect converted("20.0 °C", "K") fails ConversionError.different_dimensions
 
   units = "m m² m⁻¹ g s A K mol % °C NTU NTU² FNU".words().list()
   for from in units {
     for to in units.filter(unit => unit != from) {
+      if (from, to) is ("°C", "K") | ("K", "°C") { continue }
       expect converted("1 {from}", to, :decimals(2)) fails ConversionError.different_dimensions
     }
   }
@@ -168,6 +168,73 @@ test "°C and words are carried through a conversion, and cancel only themselves
   expect converted("1.5 NTU·FNU/L", "FNU·NTU/dL") == "0.15 FNU·NTU/dL"
   expect converted("0.15 NTU/NTU", "%") == "15 %"
   expect converted("0.15 NTU/FNU", "%") fails ConversionError.different_dimensions
+}
+
+test "a temperature in K is 273.15 more than in °C, with the same margins" {
+  expect converted("20.0 ± 0.5 °C", "K") == "(293.15 ± 0.5) K"
+  expect converted("20.0 ± 0.5 °C", "K", notation: :parentheses) == "293.15(50) K"
+  expect converted("37.00 °C +0.20/-0.10 (probe)", "K") == "(310.15 +0.20/-0.10 (probe)) K"
+  expect converted("≤-18 °C", "K") == "≤255.15 K"
+}
+
+test "a temperature ends at hundredths or finer, and fewer significant digits aren't rounding" {
+  expect converted("273.1600(1) K", "°C", notation: :parentheses) == "0.0100(1) °C"
+  expect converted("273.15 K", "°C") == "0.00 °C"
+  expect converted("-273.150 °C", "K") == "0.000 K"
+  expect converted("1e3 °C", "K") == "1273.15 K"
+}
+
+test "a prefix on K only moves the point" {
+  expect converted("4222 ± 3 mK", "°C") == "(-268.928 ± 0.003) °C"
+  expect converted("-196 °C", "mK") == "7.715e4 mK"
+  expect converted("20.0 ± 0.5 °C", "kK") == "(0.29315 ± 0.0005) kK"
+  expect converted("5.8 kK", "°C") == "5526.85 °C"
+}
+
+test "the precision applies to a temperature in the new unit, and adds no digit" {
+  expect converted("20.0 ± 0.5 °C", "K", :margin_digits(1)) == "≈ (293.2 ± 0.6) K"
+  expect converted("≤-18 °C", "K", :decimals(0)) == "≈ ≤256 K"
+  expect converted(">77 K", "°C", :decimals(1)) == "≈ >-196.2 °C"
+  expect converted("20 °C", "K", :decimals(4)) == "293.15 K"
+  expect converted("20 °C", "K", :decimals(0)) == "≈ (293 ± 1) K"
+  expect converted("0.05 °C", "K", :decimals(1)) == "≈ 273.2 K"
+  expect converted("273.15 K", "°C", each(Precision.value_digits(2), :margin_digits(2)))
+    == "0.00 °C"
+}
+
+test "a percentage of a temperature keeps its size in degrees" {
+  expect converted("20.0 °C ± 5%", "K") == "(293.15 ± 1.0) K"
+  expect converted("20.0 °C ± 5%", "K", notation: :percent) == "≈ (293.15 ± 0.35%) K"
+  expect converted("-20 °C +10%/-5% (a) ± 1", "K") == "(253.15 +2.0/-1 (a) ± 1) K"
+  expect converted("0 °C ± 5%", "K") == "(273.15 ± 0) K"
+  expect converted("300 K ± 1%", "°C") == "(26.85 ± 3) °C"
+  expect converted("273.15 K ± 1%", "°C") == "(0.00 ± 2.7315) °C"
+  expect converted("273.15 K ± 1%", "°C", notation: :percent) fails PercentOfZero {}
+}
+
+test "nothing is checked against absolute zero" {
+  expect converted("-300 °C", "K") == "-26.85 K"
+  expect converted("<-1 K", "°C") == "<-274.15 °C"
+}
+
+test "only °C alone and K alone are shifted" {
+  (one, other) = each(
+    ("°C/min", "K/min"),
+    ("°C", "m"),
+    ("°C²", "K²"),
+    ("°C⁻¹", "K⁻¹"),
+    ("°C", "K²"),
+    ("°C²", "K"),
+    ("°C", "K·m/m"),
+    ("°C·m/m", "K"),
+    ("NTU", "K"),
+  )
+
+  expect converted("1.5 {one}", other) fails ConversionError.different_dimensions
+  expect converted("1.5 {other}", one) fails ConversionError.different_dimensions
+  expect converted("20 °C¹", "K^1") == "293.15 K^1"
+  expect converted("20 °C ± 5%", "°C", notation: :percent) == "(20 ± 5%) °C"
+  expect converted("20 K", "mK") == "2.0e4 mK"
 }
 
 test "a conversion that fails says why" {
@@ -182,6 +249,13 @@ test "the longest numbers that are allowed can be converted to the most decimals
   text = "{"7".repeat(2_500)}.{"3".repeat(2_500)}e0 mm ± 1e-4999 ± {"9".repeat(5_000)}%"
   result = rewrite(parse_with_units(text), :plus_minus, :decimals(32_767), target: parse_unit("in"))
   expect result.reading.value()?.place == -32_767
+  expect parse_with_units(result.text, max_digits: 50_000) == result.reading
+}
+
+test "the longest temperatures that are allowed can be converted" {
+  (value, from, to) = each(("1e4999", "TK", "°C"), ("1e-4999", "°C", "fK"))
+  reading = parse_with_units("{value} {from} ± 1e-4999 ± {"9".repeat(5_000)}%")
+  result = rewrite(reading, each(Notation.all), target: parse_unit(to))
   expect parse_with_units(result.text, max_digits: 50_000) == result.reading
 }
 
