@@ -133,9 +133,13 @@ internal fn Number.padded(self, place: Place) -> Number {
   Number { coefficient: @coefficient.mul(power_of_ten(@place - place)), place }
 }
 
+pub spec fn Number.is_sum_of(self, one: Number, other: Number) -> Bool {
+  @exact() == one.exact() + other.exact() and @place == min(one.place, other.place)
+}
+
 // Returns the exact sum, which ends at the finer of the two places.
 pub fn Number.add(self, other: Number) -> Number {
-  claim result.exact() == @exact() + other.exact()
+  claim result.is_sum_of(self, other)
 
   left = @padded(other.place)
   right = other.padded(@place)

@@ -2,9 +2,9 @@
 
 import big { Integer }
 import unicode
-import ./factor { Factor }
+import ./factor { Factor, Shift }
 import ./number { Number, Position, exact_share, moving_multiplies, shares_keep_order }
-import ./unit { Unit }
+import ./unit { Unit, shift_keeps_temperature }
 import ./writing
 
 pub type Reading = measured(Measurement) | limit(Limit)
@@ -421,6 +421,114 @@ proof fn moving_multiplies_offsets(
   moving_multiplies(before.upper.coefficient.value() * size, before.upper.place + place, exponent)
 }
 
+// Whether the value or the threshold is the original's plus `offset`, and no margin changed size.
+pub spec fn Reading.is_offset_from(self, original: Reading, offset: Number) -> Bool {
+  match (original, self) {
+    (:measured(before), :measured(after)) => after.value.is_sum_of(before.value, offset)
+      and after.margins.size == before.margins.size
+      and every at, margin in before.margins {
+        after.margins[at].is_plain_form_of(margin, before.value)
+      }
+    (:limit(before), :limit(after)) =>
+      after.relation == before.relation and after.threshold.is_sum_of(before.threshold, offset)
+    _ => false
+  }
+}
+
+// Whether this is the original, or if that's a percentage of `value`, a plain margin of its size.
+pub spec fn Margin.is_plain_form_of(self, original: Margin, value: Number) -> Bool {
+  if not original.is_percent { return self == original }
+  not @is_percent
+    and @label == original.label
+    and @lower.exact() == original.lower_offset(value)
+    and @upper.exact() == original.upper_offset(value)
+}
+
+// The value of a measurement, or the threshold of a limit.
+pub spec fn Reading.main_number(self) -> Number {
+  match self {
+    :measured(measurement) => measurement.value
+    :limit(limit) => limit.threshold
+  }
+}
+
+// Whether the value or the threshold is the same temperature as the original's, and ends at
+// hundredths of a degree, or where it did if that's finer.
+pub spec fn Reading.has_temperature_of(self, original: Reading, from: Unit, to: Unit) -> Bool {
+  before = original.main_number()
+  after = @main_number()
+  to.kelvins(after.exact()) == from.kelvins(before.exact())
+    and after.place - to.degree_place() == min(before.place - from.degree_place(), -2)
+}
+
+// Whether this is the same kind of reading, and allows every temperature that the original did.
+pub spec fn Reading.contains_temperatures_of(
+  self,
+  original: Reading,
+  from: Unit,
+  to: Unit,
+) -> Bool {
+  match (original, self) {
+    (:measured(before), :measured(after)) => to.kelvins(after.lowest())
+        <= from.kelvins(before.lowest())
+      and to.kelvins(after.highest()) >= from.kelvins(before.highest())
+    (:limit(before), :limit(after)) => after.relation == before.relation and match before.relation {
+      :below | :at_most =>
+        to.kelvins(after.threshold.exact()) >= from.kelvins(before.threshold.exact())
+      :above | :at_least =>
+        to.kelvins(after.threshold.exact()) <= from.kelvins(before.threshold.exact())
+    }
+    _ => false
+  }
+}
+
+// Moving the point and then adding the offset changes no temperature.
+pub proof fn shift_takes_two_steps(
+  original: Reading,
+  moved: Reading,
+  last: Reading,
+  from: Unit,
+  to: Unit,
+  shift: Shift,
+) {
+  require from.needs_shift_to(to), from.is_shifted_by(shift, to)
+  require moved.is_moved_from(original, shift.exponent), last.is_offset_from(moved, shift.offset)
+  claim last.has_temperature_of(original, from, to)
+    and last.contains_temperatures_of(original, from, to)
+  claim if original is :measured(before) and last is :measured(after) {
+    to.kelvins(after.lowest()) == from.kelvins(before.lowest())
+      and to.kelvins(after.highest()) == from.kelvins(before.highest())
+  }
+
+  main = original.main_number()
+  moving_multiplies(main.coefficient.value(), main.place, shift.exponent)
+  shift_keeps_temperature(from, to, shift, main.exact(), moved.main_number().exact())
+  if (original, moved, last) is (:measured(before), :measured(middle), :measured(after)) {
+    moving_multiplies_bounds(before, middle, shift.exponent)
+    prove after.lowest() == middle.lowest() + shift.offset.exact()
+    prove after.highest() == middle.highest() + shift.offset.exact()
+    shift_keeps_temperature(from, to, shift, before.lowest(), middle.lowest())
+    shift_keeps_temperature(from, to, shift, before.highest(), middle.highest())
+  }
+}
+
+pub proof fn widening_keeps_temperatures(
+  original: Reading,
+  shifted: Reading,
+  last: Reading,
+  from: Unit,
+  to: Unit,
+) {
+  require shifted.contains_temperatures_of(original, from, to)
+  require match (shifted, last) {
+    (:measured(before), :measured(after)) => after.covers(before, 1, 1)
+    (:limit(before), :limit(after)) => after.covers(before, 1, 1)
+    _ => false
+  }
+
+  claim last.contains_temperatures_of(original, from, to)
+}
+
 // Returns the measured value. A limit has none.
 pub fn Reading.value(self) -> Number? {
   claim match self {
@@ -468,6 +576,8 @@ fn Margin.with_point_moved(self, exponent: Position) -> Margin {
 // Returns the reading with `offset` added to its value or threshold. Each margin keeps its size, so
 // a percentage of the old value becomes a plain margin.
 internal fn Reading.with_offset(self, offset: Number) -> Reading {
+  claim result.is_offset_from(self, offset) and result.unit() == @unit()
+
   match self {
     :measured(measurement) => :measured(Measurement {
       value: measurement.value.add(offset),
@@ -479,6 +589,8 @@ internal fn Reading.with_offset(self, offset: Number) -> Reading {
 }
 
 fn Margin.as_plain(self, value: Number) -> Margin {
+  claim result.is_plain_form_of(self, value)
+
   offsets = @offsets(value)
   Margin { lower: offsets.lower, upper: offsets.upper, label: @label }
 }

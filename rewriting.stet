@@ -5,6 +5,7 @@ import ./number { Number, exact_share, shares_keep_order, shares_keep_strict_ord
 import ./precision { Precision }
 import ./reading {
   Limit, Margin, Measurement, Reading, Span, conversion_takes_two_steps, margin_adds_to_bounds,
+  shift_takes_two_steps, widening_keeps_temperatures,
 }
 import ./unit { Unit }
 import ./writing { Exponent, Notation }
@@ -115,6 +116,8 @@ internal fn rewrite(original: Reading, format: Format) -> Rewritten {
 }
 
 internal fn convert(original: Reading, target: Unit, format: Format) -> Rewritten {
+  proved require format.ratio.is_one()
+
   unit = original.unit() else fail ConversionError.no_unit
   factor = unit.factor_to(target) else return convert_temperature(original, unit, target, format)
   spec whole = factor
@@ -126,9 +129,22 @@ internal fn convert(original: Reading, target: Unit, format: Format) -> Rewritte
 
 // The shift is exact, so any rounding is measured from the shifted reading.
 fn convert_temperature(original: Reading, unit: Unit, target: Unit, format: Format) -> Rewritten {
+  proved require format.ratio.is_one()
+  claim if succeeds {
+    result.reading.contains_temperatures_of(original, unit, target)
+  }
+
+  claim if succeeds and format.precision == :as_written {
+    result.reading.has_temperature_of(original, unit, target)
+  }
+
   shift = unit.shift_to(target) else fail ConversionError.different_dimensions
   moved = original.with_point_moved(shift.exponent, target)
-  rewrite(moved.with_offset(shift.offset), format)
+  shifted = moved.with_offset(shift.offset)
+  proof shift_takes_two_steps(original, moved, shifted, unit, target, shift)
+  rewritten = rewrite(shifted, format)
+  proof widening_keeps_temperatures(original, shifted, rewritten.reading, unit, target)
+  rewritten
 }
 
 fn Format.fit_limit(self, original: Limit) -> Limit {

@@ -35,9 +35,10 @@ pub type Rewritten = rewriting.Rewritten
 pub type PercentOfZero = rewriting.PercentOfZero
 pub type ConversionError = rewriting.ConversionError
 
-// These two only appear in claims.
+// These only appear in claims.
 pub type Factor = factors.Factor
 pub type Ratio = factors.Ratio
+pub type Shift = factors.Shift
 
 // Far more digits than any measurement has, and few enough that arithmetic on them is quick.
 pub const default_max_digits = 5_000
@@ -166,15 +167,18 @@ pub fn rewrite(
     }
   }
 
-  // A conversion needs a factor, and its bounds contain the old ones times exactly that.
+  // A conversion between °C and K allows every temperature that the original did. Any other needs a
+  // factor, and its bounds contain the old ones times exactly that.
   claim if succeeds and target is some(to) {
-    original.unit() is some(from)
-      and from.factor_to(to) is some(factor)
-      and result.reading.contains_conversion_of(original, factor)
+    original.unit() is some(from) and match from.factor_to(to) {
+      some(factor) => result.reading.contains_conversion_of(original, factor)
+      none =>
+        from.needs_shift_to(to) and result.reading.contains_temperatures_of(original, from, to)
+    }
   }
 
-  // It moves the point, and then keeps the same rules on rounding, margins and `is_rounded`, with
-  // what's left of the factor.
+  // A factor moves the point, and then keeps the same rules on rounding, margins and `is_rounded`,
+  // with what's left of the factor.
   claim if target is some(to)
       and original.unit() is some(from)
       and from.factor_to(to) is some(factor) {
@@ -185,6 +189,28 @@ pub fn rewrite(
     } else {
       not rest.always_fits()
     }
+  }
+
+  // Between °C and K, those rules hold of the exactly shifted reading.
+  claim if target is some(to)
+      and original.unit() is some(from)
+      and from.shift_to(to) is some(shift) {
+    shifted = original.with_point_moved(shift.exponent, to).with_offset(shift.offset)
+    rest = rewriting.Format { notation, precision, rounding, exponent }
+    if succeeds {
+      rest.is_faithful(shifted, result) and rest.is_followed(shifted, result.reading)
+    } else {
+      notation == :percent
+    }
+  }
+
+  // As written, a value or a threshold is the same temperature.
+  claim if succeeds
+      and precision == :as_written
+      and target is some(to)
+      and original.unit() is some(from)
+      and from.needs_shift_to(to) {
+    result.reading.has_temperature_of(original, from, to)
   }
 
   format = rewriting.Format { notation, precision, rounding, exponent }

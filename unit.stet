@@ -2,7 +2,7 @@
 
 import big { Integer }
 import ./factor { Factor, Shift }
-import ./number { Number, to_place }
+import ./number { Number, moving_multiplies, to_place }
 
 // A unit such as kN/m², which prints as it was spelled. `==` tells µm from um.
 pub type Unit { spelling: Text, terms: List<Term> }
@@ -36,6 +36,8 @@ internal fn Unit.prefix_exponent_to(self, target: Unit) -> Int? {
 // Returns what a number in this unit is multiplied by to be in `target`, or none if their
 // dimensions differ.
 internal fn Unit.factor_to(self, target: Unit) -> Factor? {
+  claim if @needs_shift_to(target) { result is none }
+
   quotient = @terms + target.terms.map(term => term.inverse())
   if not is_dimensionless(quotient) { return none }
 
@@ -51,6 +53,9 @@ internal fn Unit.factor_to(self, target: Unit) -> Factor? {
 
 // Returns what takes a temperature to `target`, if one unit is °C alone and the other is K alone.
 internal fn Unit.shift_to(self, target: Unit) -> Shift? {
+  claim (result is not none) == @needs_shift_to(target)
+  claim if result is some(shift) { @is_shifted_by(shift, target) }
+
   zero_celsius = Number.new(Integer.from_int(27_315), -2)
   if @is_celsius() {
     exponent = -(try target.kelvin_prefix())
@@ -59,6 +64,37 @@ internal fn Unit.shift_to(self, target: Unit) -> Shift? {
 
   if not target.is_celsius() { return none }
   Shift { exponent: try @kelvin_prefix(), offset: zero_celsius.negated() }
+}
+
+// Whether one unit is °C alone and the other is K alone.
+pub spec fn Unit.needs_shift_to(self, target: Unit) -> Bool {
+  (@is_celsius() and target.kelvin_prefix() is not none)
+    or (@kelvin_prefix() is not none and target.is_celsius())
+}
+
+// The place of one degree in a number that's in °C or K, such as 3 for mK.
+pub spec fn Unit.degree_place(self) -> Int { -(@kelvin_prefix() else 0) }
+
+// The temperature that an exact size in °C or K stands for, in kelvins times unit(0).
+pub spec fn Unit.kelvins(self, size: Int) -> Int {
+  if @is_celsius() { return (size + 27_315 * number.unit(-2)) * number.unit(0) }
+  size * number.unit(-@degree_place())
+}
+
+// Whether `shift` keeps the size of a degree, and adds or takes away 27,315 hundredths of one.
+pub spec fn Unit.is_shifted_by(self, shift: Shift, target: Unit) -> Bool {
+  shift.exponent == target.degree_place() - @degree_place()
+    and shift.offset.place == target.degree_place() - 2
+    and shift.offset.coefficient.value() == if @is_celsius() { 27_315 } else { -27_315 }
+}
+
+pub proof fn shift_keeps_temperature(from: Unit, to: Unit, shift: Shift, before: Int, moved: Int) {
+  require from.needs_shift_to(to), from.is_shifted_by(shift, to)
+  require moved * number.unit(0) == before * number.unit(shift.exponent)
+  claim to.kelvins(moved + shift.offset.exact()) == from.kelvins(before)
+
+  moving_multiplies(27_315, shift.offset.place, -shift.exponent)
+  moving_multiplies(1, shift.exponent, -shift.exponent)
 }
 
 fn Unit.is_celsius(self) -> Bool { @terms == [Term { base: :word(celsius) }] }
