@@ -15,8 +15,6 @@ pub fn temperature_comes_back(
 
   there = rewrite(original, first, target: to).reading
   back = rewrite(there, second, target: from).reading
-  prove there.has_temperature_of(original, from, to)
-  prove back.has_temperature_of(there, to, from)
   proof same_temperature_is_same_size(
     from,
     back.main_number().exact(),

@@ -337,6 +337,8 @@ pub proof fn conversion_takes_two_steps(
   match (original, moved, last) {
     (:measured(before), :measured(middle), :measured(after)) => {
       moving_multiplies_bounds(before, middle, factor.exponent)
+
+      // The lower bound was moved exactly, and has only gone outward since.
       order_carries_over(before.lowest(), middle.lowest(), after.lowest(), factor)
 
       // The upper bound holds for the same reason.
