@@ -101,14 +101,16 @@ A unit is symbols joined by `·` or spaces, each with an optional power from -9 
 - A rewrite writes the unit once, at the end, as it was spelled: `(100 ± 5%) Ω`. `==` compares that spelling too.
 
 ### Converting
-With a `target`, `rewrite` converts by the exact defined factor.
+With a `target`, `rewrite` converts by the exact defined factor, or between °C and K by exactly 273.15.
 - **A power of ten only moves the point,** which isn't rounding. The precision then applies as usual, in the new unit.
 - **Any other factor needs a precision that fixes a last place.** It's applied to the exact converted numbers as if their digits were endless, so a value or a limit may gain some. `is_rounded` says whether the value or the bounds moved, or a number lost significant digits.
+- **°C alone converts to and from K alone,** with or without a prefix on K. `20.0 ± 0.5 °C` is `(293.15 ± 0.5) K`. The value or limit is exact, and ends at hundredths of a degree, or where it did if that's finer. That isn't rounding, even if it leaves fewer significant digits, and the precision then applies as usual, in the new unit. Nothing is checked against absolute zero.
+- **Between °C and K, each margin keeps its size in degrees,** so `20.0 °C ± 5%` is `(293.15 ± 1.0) K`. The value is always taken for a temperature, and never for a difference between two.
 
 | `ConversionError` | When |
 |-|-|
 | `:no_unit` | The reading has no unit. |
-| `:different_dimensions` | The SI dimensions differ. %, ppm and ppb have none. °C and each of your words is its own, so °C doesn't convert to K. |
+| `:different_dimensions` | The SI dimensions differ. %, ppm and ppb have none. Each of your words is its own. So is °C, except between °C alone and K alone, so `°C/min` doesn't convert to `K/min`. |
 | `:no_last_place` | The factor isn't a power of ten, and the precision is `:as_written`, or counts the digits of a zero or of no margin. |
 
 ## What's proved
@@ -123,12 +125,18 @@ For every reading and every choice of options, with no `target`:
 - The unit is kept, and a reading without one doesn't gain one.
 - Only `:percent` can fail.
 
-With a `target`, these hold for the factor that was found for the two units. Finding it is only tested.
+With a `target`, other than between °C and K, these hold for the factor that was found for the two units. Finding it is only tested.
 - The result has the target's unit, and there's no result unless the reading has a unit and a factor was found.
 - The new bounds contain the old ones times exactly that factor. A limit keeps its relation, and a measurement stays a measurement.
 - If it was found to be a power of ten, each number's point moves by that much, with the same digits, and percentages don't change. The rules above then hold of that reading.
 - Otherwise the value is the exact converted one rounded once, in the chosen mode, and a threshold moves outward by less than one in its last digit. Each margin keeps its position and label, and is no narrower than its exact conversion. `:as_written` fails. `:decimals(n)` gives the value or threshold exactly n decimals, and can only fail with `:percent`.
 - `is_rounded` is then true exactly when the value, the threshold or the bounds aren't the exact converted ones, or a number has fewer significant digits than it had. A side of a margin that comes out as zero isn't counted.
+
+Between °C alone and K alone, these hold. Recognizing those units and the prefix is only tested.
+- The result has the target's unit, and only `:percent` can fail.
+- The new bounds contain every temperature that the old ones did, where 0 °C is exactly 273.15 K. A limit keeps its relation, and a measurement stays a measurement.
+- With `:as_written`, the value or the threshold is the same temperature, and ends at hundredths of a degree, or where it did if that's finer. Converted there and back, it's the same size as it was.
+- The rules with no `target` hold of the exactly converted reading, in which each margin has its old label and size in degrees, and a percentage has become a plain margin. So the conversion alone is never called rounding.
 
 And for every call:
 - It ends. For the parser's loops over margins and symbols, that's because they check on each pass that they have moved.
@@ -136,15 +144,16 @@ And for every call:
 - No index, sum or conversion in the package can panic. `rewrite` and `bounds()` have one deliberate panic, for a number whose last digit would be more than 2^55 places from its point.
 
 Where the proofs stop:
-- The first two lists are about the `reading` in a result, and not its `text`. They cover the calls that return.
+- The first three lists are about the `reading` in a result, and not its `text`. They cover the calls that return.
 - They rely on the claims of Stet's big integers, and don't cover running out of memory, or of stack inside those.
-- They don't limit time. `max_digits` only applies to parsing, so a reading that you build with places a billion apart needs a billion digits. A conversion may need tens of digits for each byte of its units.
+- They don't limit time. `max_digits` only applies to parsing, so a reading that you build with places a billion apart needs a billion digits, as does converting `1e1000000000 °C` to K. A conversion may need tens of digits for each byte of its units.
 
 ## What's only tested
 - That `parse` reads a text correctly or refuses it. Each spelling of a sign or a superscript has a test, and generated texts with every form of margin and exponent are compared digit for digit with a model in plain integers. Other generated texts check that an exponent is refused where it could mean two things, or would be taken for a label.
 - That a unit is read correctly or refused, and that a margin's own unit is converted. Each symbol is tried with each prefix, and generated texts check that asking for units changes no other reading.
 - That each symbol has the right size and dimension, that different dimensions are refused, and that a power of ten is recognized. Each symbol is compared with its definition.
 - That a conversion has just the digits that its rule asks for, and that `:no_last_place` is given exactly when the rule fixes none. Generated readings are compared with a model in exact fractions, digit for digit except in a percentage.
+- That no other unit that holds °C converts to one with K in its place, and how many digits a percentage of a temperature has as a plain margin. Generated temperatures are compared digit for digit with a model in plain integers, and are taken there and back through their text.
 - That a result's `text` is in the chosen notation, and reads back as its `reading`, unit and all. That's tried on those texts and on readings built by hand.
 - That the rules which count significant digits keep as many as were asked for, that margins end where the rule says, and that they're widened no more than they must be.
 - That a change to `:parentheses`, `:plus_minus` or `:lopsided` alone rounds nothing, and that `:percent` only fails on a value that is or rounds to zero.
