@@ -114,37 +114,40 @@ With a `target`, `rewrite` converts by the exact defined factor, or between °C 
 | `:no_last_place` | The factor isn't a power of ten, and the precision is `:as_written`, or counts the digits of a zero or of no margin. |
 
 ## What's proved
+The proofs start from a reading, and end at the `reading` in a result. **Parsing a text correctly, and writing the result's `text`, are only tested.**
+
 For every reading and every choice of options, with no `target`:
 - `bounds()` allows exactly the numbers that the value and its margins, or the limit, allow. Adding, subtracting and comparing numbers is exact.
-- The bounds of a rewritten reading contain the old ones.
-- A limit is rewritten as a limit with the same relation, and has no value. Its threshold moves outward by less than one in its last digit, never ends at a finer place, and with `:as_written` is the same. A measurement stays a measurement.
-- A rewritten value is the old one rounded once, in the chosen mode. It never ends at a finer place than the old one, and with `:as_written` it's the same, digit for digit.
-- With `:decimals(n)`, a value or a threshold keeps n decimals, or all that it had if that's fewer.
+- The new bounds contain the old ones.
+- A measurement stays a measurement. A limit stays a limit with the same relation, and has no value.
+- The new value is the old one rounded once, in the chosen mode. A limit's threshold is rounded outward instead.
+- A value or a threshold never ends at a finer place than it did. With `:as_written` it's the same, digit for digit. With `:decimals(n)` it keeps n decimals, or all that it had if that's fewer.
 - Each margin keeps its position and its label, and is no narrower on either side.
-- `is_rounded` is true exactly when the value, its digits or the bounds changed, or a threshold or either side of a margin lost a digit, even a zero. For a margin that becomes a percentage or stops being one, that counts the significant digits of each side that isn't zero.
+- `is_rounded` is true exactly when the value, the threshold or the bounds moved, or a number lost a digit, even a zero. If a margin becomes a percentage or stops being one, the digits that count are the significant ones of each side that isn't zero.
 - The unit is kept, and a reading without one doesn't gain one.
 - Only `:percent` can fail.
 
-With a `target`, other than between °C and K, these hold for the factor that was found for the two units. Finding it is only tested.
-- The result has the target's unit, and there's no result unless the reading has a unit and a factor was found.
-- The new bounds contain the old ones times exactly that factor. A limit keeps its relation, and a measurement stays a measurement.
-- If it was found to be a power of ten, each number's point moves by that much, with the same digits, and percentages don't change. The rules above then hold of that reading.
-- Otherwise the value is the exact converted one rounded once, in the chosen mode, and a threshold moves outward by less than one in its last digit. Each margin keeps its position and label, and is no narrower than its exact conversion. `:as_written` fails. `:decimals(n)` gives the value or threshold exactly n decimals, and can only fail with `:percent`.
-- `is_rounded` is then true exactly when the value, the threshold or the bounds aren't the exact converted ones, or a number has fewer significant digits than it had. A side of a margin that comes out as zero isn't counted.
-
-Between °C alone and K alone, these hold. Recognizing those units and the prefix is only tested.
-- The result has the target's unit, and only `:percent` can fail.
-- The new bounds contain every temperature that the old ones did, where 0 °C is exactly 273.15 K. A limit keeps its relation, and a measurement stays a measurement.
-- With `:as_written`, the value or the threshold is the same temperature, and ends at hundredths of a degree, or where it did if that's finer. Converted there and back, it's the same size as it was.
-- The rules with no `target` hold of the exactly converted reading, in which each margin has its old label and size in degrees, and a percentage has become a plain margin. So the conversion alone is never called rounding.
+With a `target`, the package first works out the factor between the two units, or sees that they're °C and K. **That step is only tested,** and these rules take its answer as right.
+- The result has the target's unit. There's no result if the reading has no unit, or no conversion was found.
+- The new bounds contain the exact conversion of the old ones. A measurement stays a measurement, and a limit keeps its relation.
+- By a power of ten:
+  - Each number keeps its digits while its point moves, and percentages don't change. That reading is then rewritten by the rules with no `target`.
+- Between °C and K:
+  - 0 °C is exactly 273.15 K. Each margin keeps its label and its size in degrees, and a percentage becomes a plain margin. That reading is then rewritten by the rules with no `target`, and `is_rounded` only reports what this second step changed.
+  - With `:as_written`, the value or the threshold is the same temperature, and still is after it's converted back. It ends at hundredths of a degree, or where it did if that's finer.
+- By any other factor:
+  - The value is the exact converted one rounded once, in the chosen mode. A threshold is rounded outward instead.
+  - Each margin keeps its position and its label, and is no narrower than its exact conversion.
+  - `:as_written` fails. `:decimals(n)` gives the value or the threshold exactly n decimals, and can only fail with `:percent`.
+  - `is_rounded` is true exactly when the value, the threshold or the bounds aren't the exact converted ones, or a number lost significant digits. A side of a margin that comes out as zero doesn't count as having lost any.
 
 And for every call:
 - It ends. For the parser's loops over margins and symbols, that's because they check on each pass that they have moved.
 - No text makes `parse`, `parse_with_units`, `parse_number` or `parse_unit` panic.
-- No index, sum or conversion in the package can panic. `rewrite` and `bounds()` have one deliberate panic, for a number whose last digit would be more than 2^55 places from its point.
+- No index is out of range, and no arithmetic overflows. `rewrite` and `bounds()` have one deliberate panic, for a number whose last digit would be more than 2^55 places from its point.
 
 Where the proofs stop:
-- The first three lists are about the `reading` in a result, and not its `text`. They cover the calls that return.
+- **They show that a result is wide enough, but not that it's tight.** That a margin is widened or shortened no more than it must be is only tested, even with `:as_written`. So is the number of digits that `:value_digits`, `:margin_digits` and `:particle_data_group` keep.
 - They rely on the claims of Stet's big integers, and don't cover running out of memory, or of stack inside those.
 - They don't limit time. `max_digits` only applies to parsing, so a reading that you build with places a billion apart needs a billion digits, as does converting `1e1000000000 °C` to K. A conversion may need tens of digits for each byte of its units.
 
@@ -156,7 +159,7 @@ Where the proofs stop:
 - That no other unit that holds °C converts to one with K in its place, and how many digits a percentage of a temperature has as a plain margin. Generated temperatures are compared digit for digit with a model in plain integers, and are taken there and back through their text.
 - That a result's `text` is in the chosen notation, and reads back as its `reading`, unit and all. That's tried on those texts and on readings built by hand.
 - That the rules which count significant digits keep as many as were asked for, that margins end where the rule says, and that they're widened no more than they must be.
-- That a change to `:parentheses`, `:plus_minus` or `:lopsided` alone rounds nothing, and that `:percent` only fails on a value that is or rounds to zero.
+- That `:as_written` rounds nothing in `:parentheses`, `:plus_minus` or `:lopsided`, even between °C and K, and that `:percent` only fails on a value that is or rounds to zero.
 - That numbers at the furthest places that `Number.new` allows don't reach the deliberate panic. Parsing stays within 2^32 places of the point.
 
 ## What's checked at run time
