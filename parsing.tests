@@ -292,7 +292,7 @@ test "a shared exponent leaves a percentage alone" {
 }
 
 test "each number may have its own exponent" {
-  text = each("1.23e-2 ± 4e-4", "1.23e-2 ± 0.0004", "1.23e-2(4)", "(0.0123 ± 4e-4)")
+  text = each("1.23e-2 ± 4e-4", "1.23e-2 ± 0.0004", "1.23e-2(4)", "(0.0123e0 ± 4e-4)")
   expect read(text) == read("0.0123 ± 0.0004")
   expect read("1.2 +3e-2/-1e-2") == read("1.2 +0.03/-0.01")
   expect bounds("12.3e0 ± 0.4e3") == "[-387.7, 412.3]"
@@ -316,6 +316,18 @@ test "an exponent on the last percentage is refused, since the percent sign may 
   expect read("1.2e0 ± 0.3e-3%") == read("1.2 ± 0.0003%")
 }
 
+test "parentheses around the whole measurement don't settle whether an exponent is shared" {
+  (text, offset) = each(
+    ("(12.3 ± 0.4e3)", 12),
+    ("(1.2 ± 0.3e-3%)", 11),
+    ("(100 ± 2e1 ± 5%)", 9),
+    ("(0.0123 ± 4e-4)", 12),
+  )
+
+  expect read(text) fails ParseError { problem: :ambiguous_exponent, offset }
+  expect parse(text, 5_000, []) fails ParseError { problem: :ambiguous_exponent, offset }
+}
+
 test "a margin with a point may or may not share the exponent in front of it, so it's refused" {
   text = each("1.23e-2 (0.0004)", "1.23e-2(0.04)", "1.23e3(50.0)", "1.23×10³(2)(+5/-0.5)")
   expect read(text) fails ParseError { problem: :ambiguous_exponent, offset: 4 }
@@ -325,7 +337,7 @@ test "a margin with a point may or may not share the exponent in front of it, so
 test "an exponent that more margins follow belongs to its own number" {
   expect bounds(each("1.2e3(1) ± 5%", "1.2e3 ± 1e2 ± 5%")) == "[1.04e3, 1.36e3]"
   expect bounds("100 ± 2e1 ± 1") == "[79, 121]"
-  expect bounds(each("100e0 ± 2e1 ± 5%", "(100 ± 2e1 ± 5%)")) == "[75, 125]"
+  expect bounds(each("100e0 ± 2e1 ± 5%", "(100e0 ± 2e1 ± 5%)")) == "[75, 125]"
   expect bounds("100 +2e1/-1") == "[99, 120]"
 }
 

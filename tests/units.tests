@@ -129,6 +129,23 @@ test "a unit doesn't settle whether an exponent is shared, or let a limit have a
   }
 }
 
+test "the parentheses in front of a unit don't settle whether an exponent is shared" {
+  text = each(
+    "(1.60 ± 0.02 × 10⁻¹⁹) J",
+    "(1.60 ± 0.02 × 10⁻¹⁹ J)",
+    "(6.02 ± 0.01 × 10²³) mol⁻¹",
+    "(1.2 g ± 3e-4 g)",
+    "(5 +0.2/-0.1e3) m",
+  )
+
+  expect parse_with_units(text) fails ParseError { problem: :ambiguous_exponent, .. }
+}
+
+test "an exponent after the parentheses, or on the value too, has one meaning" {
+  text = each("(1.60 ± 0.02) × 10⁻¹⁹ J", "(1.60e-19 ± 2e-21) J", "(1.60 × 10⁻¹⁹ ± 0.02 × 10⁻¹⁹) J")
+  expect "{parse_with_units(text).bounds()}" == "[1.58e-19, 1.62e-19]"
+}
+
 test "a unit anywhere else is refused" {
   text = each(
     "5 ± 1 mm (a)",
