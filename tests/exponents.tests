@@ -1,7 +1,7 @@
 // An exponent that's applied to the wrong numbers, or to none, gives an answer that looks right and
 // is off by a power of ten. These tests draw the texts in which that could happen.
 
-import uncertainty { Label, ParseError, parse }
+import uncertainty { Label, ParseError, parse, parse_with_units }
 import ./model { Place }
 
 data Term { digits: u8, power: Place? }
@@ -36,6 +36,31 @@ test "a percentage at the end neither raises a doubt about an exponent, nor sett
   var text = value.spelled() + if has_last_digits { "(3)" } else { "" }
   for margin in margins.first_items(3) { text.add(margin.spelled()) }
   for ending in [" ± 5%", " +2/-1% (scale) ± 5%"] { expect is_read(text + ending) == is_read(text) }
+}
+
+// Returns the reading in words, or the name of what's wrong with the text.
+fn outcome(text: Str) -> Text {
+  "{parse_with_units(text)}" catch e { "{e.problem}" }
+}
+
+test "parentheses around a whole measurement change neither its reading nor its refusal" (
+  value: Term,
+  has_last_digits: Bool,
+  first: OpenMargin,
+  others: List<OpenMargin>,
+) {
+  var margins = if has_last_digits { "(3)" } else { "" }
+  for margin in [first] + others.first_items(2) {
+    margins.add(margin.spelled())
+    for unit in ["", " J"] {
+      text = value.spelled() + unit + margins
+      expect outcome("({text})") == outcome(text)
+      expect outcome("( {text} )") == outcome(text)
+    }
+
+    figures = value.spelled() + margins
+    expect outcome("({figures}) J") == outcome("{value.spelled()} J{margins}")
+  }
 }
 
 test "parentheses with a point say what the same margin does in the open, or are refused" (

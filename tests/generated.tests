@@ -132,8 +132,32 @@ fn Form.has_point_in_parentheses(self) -> Bool {
   }
 }
 
-// Returns none for a text like 1.23e-2(0.04), after checking that it's refused.
+// Whether the text has just one exponent, on a margin's last number, with only percentages after.
+fn Sample.may_share_exponent(self) -> Bool {
+  if @exponents != :own(none) { return false }
+  var exponents = 0, is_last = false
+  for (form, _) in @forms() {
+    (powers, percent): (List<Power?>, Percent) = match form {
+      :symmetric(_, power, percent) => ([power], percent)
+      :lopsided(_, one, _, other, percent) => ([one, other], percent)
+      :in_parentheses(_) | :lopsided_in_parentheses(..) => continue
+    }
+
+    exponents += powers.count(power => power is not none)
+    is_last = powers[powers.size - 1] is not none or (is_last and percent != :no)
+  }
+
+  exponents == 1 and is_last
+}
+
+// Returns none for a text like 1.23e-2(0.04), after checking that it's refused. One like
+// (1.2 ± 3e4) has to be refused too, and is then read with e0 on its value.
 fn Sample.parsed(self) -> Reading? {
+  if @may_share_exponent() {
+    expect parse(@spelled()) fails ParseError { problem: :ambiguous_exponent, .. }
+    return parse(Sample { ..self, exponents: :own(0) }.spelled())
+  }
+
   has_point = @margins.any(((form, _)) => form.has_point_in_parentheses())
   if not has_point or (@value_power() else 0) == 0 { return parse(@spelled()) }
   expect parse(@spelled()) fails ParseError { problem: :ambiguous_exponent, .. }
