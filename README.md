@@ -37,7 +37,7 @@ fn main() {
 | An exponent on each number | `1.23e-5 ± 4e-7` |
 | A limit | `<0.05`, `<=0.05`, `≤0.05`, `>3e8`, `>=3`, `≥3` |
 
-Units are refused, unless you call `parse_with_units`. Digit separators always are, and so are `12.3 ± 0.4e3` and `1.23e-2(0.04)`, whose exponent may or may not be shared. A number may have 5,000 digits when written without an exponent, unless you pass another `max_digits`.
+Units are refused, unless you call `parse_with_units`. Digit separators always are, and so are `12.3 ± 0.4e3` and `1.23e-2(0.04)`, whose exponent may or may not be shared. Parentheses around the whole measurement don't settle that, so `(12.3 ± 0.4e3)` is refused too. A number may have 5,000 digits when written without an exponent, unless you pass another `max_digits`.
 
 **A label is never interpreted.** `5 ± 2 (ppm)` is `5 ± 2` with the label `ppm`, and has no unit. A label that looks like an exponent, such as `(x10^3)`, is refused, but `(times 1000)` is just a label.
 
@@ -152,7 +152,7 @@ Where the proofs stop:
 - They don't limit time. `max_digits` only applies to parsing, so a reading that you build with places a billion apart needs a billion digits, as does converting `1e1000000000 °C` to K. A conversion may need tens of digits for each byte of its units.
 
 ## What's only tested
-- That `parse` reads a text correctly or refuses it. Each spelling of a sign or a superscript has a test, and generated texts with every form of margin and exponent are compared digit for digit with a model in plain integers. Other generated texts check that an exponent is refused where it could mean two things, or would be taken for a label.
+- That `parse` reads a text correctly or refuses it. Each spelling of a sign or a superscript has a test, and generated texts with every form of margin and exponent are compared digit for digit with a model in plain integers. Other generated texts check that an exponent is refused where it could mean two things, or would be taken for a label, and that parentheses around a whole measurement change nothing.
 - That a unit is read correctly or refused, and that a margin's own unit is converted. Each symbol is tried with each prefix, and generated texts check that asking for units changes no other reading.
 - That each symbol has the right size and dimension, that different dimensions are refused, and that a power of ten is recognized. Each symbol is compared with its definition.
 - That a conversion has just the digits that its rule asks for, and that `:no_last_place` is given exactly when the rule fixes none. Generated readings are compared with a model in exact fractions, digit for digit except in a percentage.

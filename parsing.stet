@@ -168,14 +168,16 @@ fn Parser.measurement(edit self) -> Measurement {
     unread = @scanner.remaining()
   }
 
+  // Some tools share the exponent of 12.3 ± 0.4e3 with the value, and others don't.
+  if @own_exponents == 1 and final_exponent is some(offset) {
+    fail ParseError { problem: :ambiguous_exponent, offset }
+  }
+
   after_margins = @next_offset()
   if is_grouped {
     // In accounts, (1.23) is a negative number.
     if margins.is_empty() { fail @error(:expected_margin) }
     @expect_closing()
-  } else if @own_exponents == 1 and final_exponent is some(offset) {
-    // Some tools share the exponent of 12.3 ± 0.4e3 with the value, and others don't.
-    fail ParseError { problem: :ambiguous_exponent, offset }
   }
 
   unscaled = Measurement { value: value.number, margins }
