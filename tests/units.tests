@@ -72,6 +72,15 @@ test "a percentage margin can't be followed directly by the unit" {
   expect parse_with_units(text) fails ParseError { problem: :percent_before_unit, .. }
 }
 
+test "a slash or a dot between a percentage and the unit gets the same message as a space" {
+  text = each("0.5 ± 0.1 %/K", "0.5 ± 0.1 %·K⁻¹")
+  expect parse_with_units(text) fails ParseError { problem: :percent_before_unit, .. }
+}
+
+test "a dot between a percentage and a power of ten is a times sign" {
+  expect "{parse_with_units("100 ± 5%·10^3").bounds()}" == "[9.5e4, 1.05e5]"
+}
+
 test "no spacing, unit or earlier margin lets the unit follow a percentage" {
   figures = each("100 ± 5", "4.7e3 ± 10", "100 +80% -20", "100(2) ± 5", "100 ± 1% (a) ± 5")
   unit = each("mm", "eV", "mg/L", "min", "m^3 kg^-1 s^-2", "°C", "%", "NTU")
@@ -222,7 +231,26 @@ test "a percentage of a value in percent could mean either" {
 
   unit = each("%/h", "% h", "%²")
   check_read("12.3 {unit} ± 0.4 {unit}", "12.3 ± 0.4", unit)
-  check_read("12.3 {unit} +0.4%/-0.1%", "12.3 +0.4%/-0.1%", unit)
+  check_read("(12.3 +0.4%/-0.1%) {unit}", "12.3 +0.4%/-0.1%", unit)
+  expect parse_with_units("12.3 {unit} +0.4%/-0.1%") fails ParseError {
+    problem: :ambiguous_percent,
+    ..,
+  }
+}
+
+test "so could a percentage after any unit that holds a percent sign" {
+  text = each("45 %RH ± 2%", "45 %RH +2/-1% (cal)", "12.3 %/h ± 0.4 %", "0.5 % K⁻¹ ± 0.1 %")
+  expect parse_with_units(text, ["%RH"]) fails ParseError { problem: :ambiguous_percent, .. }
+}
+
+test "either meaning of a margin on a humidity can be written" {
+  (text, bounds) = each(
+    ("45 %RH ± 2 %RH", "[43, 47]"),
+    ("(45 ± 2) %RH", "[43, 47]"),
+    ("(45 ± 2%) %RH", "[44.1, 45.9]"),
+  )
+
+  expect "{parse_with_units(text, ["%RH"]).bounds()}" == bounds
 }
 
 test "an exponent is shared as it is without a unit, but can't come straight after one" {
