@@ -81,10 +81,10 @@ test "a dot between a percentage and a power of ten is a times sign" {
   expect "{parse_with_units("100 ± 5%·10^3").bounds()}" == "[9.5e4, 1.05e5]"
 }
 
-test "no spacing, unit or earlier margin lets the unit follow a percentage" {
+test "no spacing, joint, unit or earlier margin lets the unit follow a percentage" {
   figures = each("100 ± 5", "4.7e3 ± 10", "100 +80% -20", "100(2) ± 5", "100 ± 1% (a) ± 5")
   unit = each("mm", "eV", "mg/L", "min", "m^3 kg^-1 s^-2", "°C", "%", "NTU")
-  start = "{figures}{each("", " ")}%{each("", " ", "\u{202f}")}"
+  start = "{figures}{each("", " ")}%{each("", " ", "\u{202f}", "/", " / ", "·", "\u{a0}· ")}"
   expect parse_with_units(start + unit, ["NTU"]) fails ParseError {
     problem: :percent_before_unit,
     offset: start.size,
@@ -241,6 +241,60 @@ test "a percentage of a value in percent could mean either" {
 test "so could a percentage after any unit that holds a percent sign" {
   text = each("45 %RH ± 2%", "45 %RH +2/-1% (cal)", "12.3 %/h ± 0.4 %", "0.5 % K⁻¹ ± 0.1 %")
   expect parse_with_units(text, ["%RH"]) fails ParseError { problem: :ambiguous_percent, .. }
+}
+
+table Symbol     | spelling: Str | has_percent_sign: Bool {
+  kelvin         | "K"           | false
+  ppm            | "ppm"         | false
+  turbidity      | "NTU"         | false
+  percent        | "%"           | true
+  percent_square | "%²"          | true
+  humidity       | "%RH"         | true
+  weight         | "wt%"         | true
+  volume         | "v%v"         | true
+}
+
+table Joint | spelling: Str {
+  space     | " "
+  dot       | "·"
+  slash     | " / "
+}
+
+table Form          | spelling: Str     | is_percent: Bool {
+  plain             | " ± 2"            | false
+  lopsided          | " +2/-1"          | false
+  percent           | "±2%"             | true
+  spaced            | " +/- 2\u{202f}%" | true
+  sign_at_the_end   | " +2/-1%"         | true
+  sign_on_each_side | " +2 % / -1 %"    | true
+  sign_at_the_start | " +2%/0"          | true
+}
+
+test "a unit means the same after the value as at the end, unless a percentage has two meanings" (
+  first: Symbol,
+  second: (Joint, Symbol)?,
+  margins: List<(Form, Bool)>,
+) {
+  words: List<Text> = ["NTU", "%RH", "wt%", "v%v"]
+  var unit: Text = first.spelling, has_sign = first.has_percent_sign
+  if second is some((joint, symbol)) {
+    unit.add(joint.spelling + symbol.spelling)
+    if symbol.has_percent_sign { has_sign = true }
+  }
+
+  var written = "", has_percentage = false
+  for (form, has_label) in margins.first_items(3) {
+    written.add(form.spelling + if has_label { " (cal)" } else { "" })
+    if form.is_percent { has_percentage = true }
+    check_read("(45{written}) {unit}", "45{written}", unit, words)
+    for text in ["45 {unit}{written}", "(45{unit}{written})"] {
+      if has_sign and has_percentage {
+        expect parse_with_units(text, words) fails ParseError { problem: :ambiguous_percent, .. }
+      } else {
+        check_read(text, "45{written}", unit, words)
+      }
+    }
+  }
 }
 
 test "either meaning of a margin on a humidity can be written" {
