@@ -40,7 +40,7 @@
 - A margin's unit has the value's symbols and powers in the same order, however they're spelled, so `5 m/s ± 2 mm·s⁻¹` is read.
 - A margin's unit comes at its end, and covers both sides, so `25 mm +0.2 mm/-0.1 mm` is refused. A margin in parentheses can't have one.
 - A percentage margin can't be followed directly by the unit, even if it ends in a zero with no `%`, as in `100 +80%/-0 nF`. A label, a closing parenthesis or a shared exponent between them settles it.
-- A `%` that starts a longer unit isn't a margin's in `12.3 %/h ± 0.4 %/h`, or in a listed word such as `%RH`. `12.3 ± 0.4 %/h` is refused.
+- A `%` that starts a longer unit isn't a margin's in `12.3 %/h ± 0.4 %/h`, or in a listed word such as `%RH`.
 - An exponent can't come straight after a unit, as in `5 mm × 10³`.
 - After a factor that isn't a power of ten, a zero ends at the rule's place like any other number, and has no significant digits to lose.
 - After such a factor, a percentage's digits follow the margin as it was written, and aren't endless: `1.250 ± 0.005 in` at three margin digits is `(31.750 ± 0.4%) mm`.

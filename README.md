@@ -96,8 +96,9 @@ A unit is symbols joined by `·` or spaces, each with an optional power from -9 
 
 - The unit comes at the end, as in `12.3 ± 0.4 mm`, `12.3(4)mm` and `<0.05 mg/L`, or after the value, as in `25 mm +0.2/-0.1` and `100 Ω ± 5%`.
 - If it's after the value, every margin that isn't a percentage ends in a unit too, or none does. Those may differ from the value's in their prefixes, and are converted exactly.
-- `12.3 ± 0.4%` has a percentage margin and no unit. In `(12.3 ± 0.4)%`, `12.3(4)%` and `<5%` the sign is the unit. `12.3% ± 0.4%` is refused.
-- A percentage margin can't be followed directly by the unit, since `0.5 ± 0.1 % K⁻¹` may mean `(0.5 ± 0.1%) K⁻¹` or `(0.5 ± 0.1) % K⁻¹`. So `100 ± 5% Ω` is refused too. Write `100 Ω ± 5%`, `(100 ± 5%) Ω` or `100 ± 5% (tol) Ω`.
+- `12.3 ± 0.4%` has a percentage margin and no unit. In `(12.3 ± 0.4)%`, `12.3(4)%` and `<5%` the sign is the unit.
+- A percentage margin can't follow a unit with a `%` anywhere in it, even in a listed word, so `12.3% ± 0.4%` and `45 %RH ± 2%` are refused. Write `(45 ± 2) %RH` for 43 to 47, or `(45 ± 2%) %RH` for 2% of the value.
+- A percentage margin can't be followed directly by the unit, since `0.5 ± 0.1 % K⁻¹` may mean `(0.5 ± 0.1%) K⁻¹` or `(0.5 ± 0.1) % K⁻¹`. So `0.5 ± 0.1 %/K` and `100 ± 5% Ω` are refused too. Write `100 Ω ± 5%`, `(100 ± 5%) Ω` or `100 ± 5% (tol) Ω`.
 - A rewrite writes the unit once, at the end, as it was spelled: `(100 ± 5%) Ω`. `==` compares that spelling too.
 
 ### Converting
@@ -153,7 +154,7 @@ Where the proofs stop:
 
 ## What's only tested
 - That `parse` reads a text correctly or refuses it. Each spelling of a sign or a superscript has a test, and generated texts with every form of margin and exponent are compared digit for digit with a model in plain integers. Other generated texts check that an exponent is refused where it could mean two things, or would be taken for a label, and that parentheses around a whole measurement change nothing.
-- That a unit is read correctly or refused, and that a margin's own unit is converted. Each symbol is tried with each prefix, and generated texts check that asking for units changes no other reading.
+- That a unit is read correctly or refused, and that a margin's own unit is converted. Each symbol is tried with each prefix, and generated texts check that asking for units changes no other reading, and that a percentage margin is refused after any unit that holds `%`.
 - That each symbol has the right size and dimension, that different dimensions are refused, and that a power of ten is recognized. Each symbol is compared with its definition.
 - That a conversion has just the digits that its rule asks for, and that `:no_last_place` is given exactly when the rule fixes none. Generated readings are compared with a model in exact fractions, digit for digit except in a percentage.
 - That no other unit that holds °C converts to one with K in its place, and how many digits a percentage of a temperature has as a plain margin. Generated temperatures are compared digit for digit with a model in plain integers, and are taken there and back through their text.

@@ -173,39 +173,35 @@ fn Parser.measurement(edit self) -> Measurement {
     fail ParseError { problem: :ambiguous_exponent, offset }
   }
 
-  after_margins = @next_offset()
   if is_grouped {
     // In accounts, (1.23) is a negative number.
     if margins.is_empty() { fail @error(:expected_margin) }
     @expect_closing()
+  } else if value_unit is none
+      and margins.last() is some(last)
+      and last.is_percent
+      and last.label is none {
+    @expect_no_unit_after_percent()
   }
 
   unscaled = Measurement { value: value.number, margins }
   var measurement = if @own_exponents > 0 { unscaled } else { @with_shared_exponent(unscaled) }
-  measurement.unit = value_unit else @final_unit(measurement.margins, after_margins)
+  measurement.unit = value_unit else @unit()
   measurement
 }
 
-// Reads the unit that may end a measurement. `after_margins` is where the text after them starts.
-fn Parser.final_unit(edit self, margins: [Margin], after_margins: Size) -> Unit? {
-  start = @next_offset()
-  unit = try @unit()
-
-  // The % of 0.5 ± 0.1 % K⁻¹ may be the margin's or the unit's.
-  if start == after_margins
-      and margins.last() is some(last)
-      and last.is_percent
-      and last.label is none {
-    fail ParseError { problem: :percent_before_unit, offset: start }
-  }
-
-  unit
+// The % of 0.5 ± 0.1 % K⁻¹ or 0.5 ± 0.1 %/K may be the margin's or the unit's.
+fn Parser.expect_no_unit_after_percent(edit self) {
+  _ = @joint()
+  offset = @next_offset()
+  if @unit() is not none { fail ParseError { problem: :percent_before_unit, offset } }
 }
 
 // Reads the unit that a margin may end in, and converts the margin to the value's.
 fn Parser.in_value_unit(edit self, margin: Margin, value_unit: Unit) -> Margin {
   if margin.is_percent {
-    if value_unit.is_percent() { fail @error(:ambiguous_percent) }
+    // A data sheet's 45 %RH ± 2% means 43 to 47, and not 2% of 45.
+    if value_unit.has_percent_sign() { fail @error(:ambiguous_percent) }
     return margin
   }
 

@@ -17,7 +17,8 @@ internal fn Unit.new(take spelling: Text, take terms: List<Term>) -> Unit {
   Unit { spelling, terms }
 }
 
-internal fn Unit.is_percent(self) -> Bool { @terms == [Term { base: :symbol(:percent) }] }
+// The sign may be a symbol, or part of a listed word such as %RH.
+internal fn Unit.has_percent_sign(self) -> Bool { @spelling.contains("%") }
 
 // Returns the power of ten that takes a number from this unit to `target`, or none if they differ
 // in more than their prefixes.
