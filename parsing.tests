@@ -388,13 +388,28 @@ test "a power of ten isn't taken for a label, whatever stands around it" {
 
 test "a label may have digits that aren't a power of ten" {
   label =
-    each("PM10", "run 10", "T100", "χ²", "R0²", "E² term", "E=13 TeV", "E1-E2", "x0", "x1 error")
+    each("PM10", "run 10", "T100", "χ²", "R0²", "E² term", "E=13 TeV", "cut E1", "x₀", "χ²/ndf")
   expect "{read("1 ± 2 ({label})")}" == "1 ± 2 ({label})"
 }
 
 test "a label may start like an exponent" {
-  label = each("e", "e-", "e⁺", "e+e-", "exp", "E1 cut", "x", "x1")
+  label = each("e", "e-", "e⁺", "e+e-", "exp", "x", "x-ray")
   expect "{read("1 ± 2 ({label})")}" == "1 ± 2 ({label})"
+}
+
+test "a factor isn't taken for a label" {
+  factor = each("x 1.00E-03", "x1.0e3", "x1,000", "x.001", "E6 cells/mL", "e3/µL")
+  expect read("1.2 ± 0.3 ({factor})") fails ParseError { problem: :bad_label, offset: 12 }
+}
+
+test "a name that starts with x or e and a digit can't be told from a factor, so it's refused" {
+  name = each("E1 cut", "E1-E2", "x0", "x1", "x1 error", "e3 e3")
+  expect read("1.2 ± 0.3 ({name})") fails ParseError { problem: :bad_label, offset: 12 }
+}
+
+test "a label changes no bound" {
+  label = each("cut E1", "x-ray", "exp", "e+e-", "E=13 TeV")
+  expect bounds("1.2 ± 0.3 ({label})") == "[0.9, 1.5]"
 }
 
 test "a short text can't ask for a huge number" {

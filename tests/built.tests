@@ -104,7 +104,7 @@ fn check_label(label: Label) {
 }
 
 test "a label that looks like part of a measurement reads back" {
-  check_label(each("e", "E+", "x", "a ± 1", "k=2, 95%", "p<0.05", "a +1/-2", "λ\u{a0}²", "e3 e3"))
+  check_label(each("e", "E+", "x", "a ± 1", "k=2, 95%", "p<0.05", "a +1/-2", "λ\u{a0}²", "a3 e3"))
 }
 
 test "any label reads back" (start: Char, rest: Text) {
