@@ -78,7 +78,7 @@ test "parentheses with a point say what the same margin does in the open, or are
 
 // The ways to set a power of ten. Some of these letters are Cyrillic or Greek.
 const times_letters: List<Text> = ["x", "X", "\u{445}", "\u{425}", "\u{3c7}", "\u{3a7}", "ｘ", "𝑥"]
-const e_letters: List<Text> = ["e", "E", "\u{435}", "\u{415}", "ｅ", "𝑒"]
+const e_letters: List<Text> = ["e", "E", "\u{435}", "\u{415}", "\u{395}", "ｅ", "𝑒"]
 const words: List<Text> = ["times", "in", "stat, in units of", "k"]
 const gaps: List<Text> = ["", " ", "\u{a0}", "\u{202f}", "\u{200b}", "\u{2060}", "\u{ad}"]
 const signs: List<Text> = ["+", "-", "−", "\u{2010}", "\u{2011}", "–", "—", "－"]
@@ -98,7 +98,7 @@ fn Factor.spellings(self) -> List<Text> {
   var raised = "{@power}"
   for digit, char in "⁰¹²³⁴⁵⁶⁷⁸⁹".char_list() { raised = raised.replace("{digit}", "{char}") }
 
-  var spellings: List<Text> = ["{e}{power}", "{e}^{@power}", "{e}⁻{raised}"]
+  var spellings: List<Text> = ["{e}{@power}", "{e}{power}", "{e}^{@power}", "{e}⁻{raised}"]
   for number in ["1e{power}", "1E{@power}", "10{zeros}", "0.{zeros}1"] {
     spellings.push(times + number)
   }
@@ -107,13 +107,35 @@ fn Factor.spellings(self) -> List<Text> {
     spellings.extend(["{times}10{gap}{ending}", "{word}10{gap}{ending}"])
   }
 
-  // With a unit but no sign, E1 m can't be told from a label like E1 cut.
-  spellings.map(spelling => spelling + pick(units, @unit)) + ["{e}{@power}"]
+  spellings.map(spelling => spelling + pick(units, @unit))
 }
 
 test "a power of ten is never a label, whether it's parsed or built" (factor: Factor) {
   for spelling in factor.spellings() {
     expect Label.of(spelling) is none
     expect parse("1 ± 2 ({spelling})") fails ParseError { problem: :bad_label, .. }
+  }
+}
+
+// However a number is written, it starts with a digit, or with a sign or a point and then one.
+test "x or e and then any number is never a label, though the same after a word is one" (
+  factor: Factor,
+  has_sign: Bool,
+  has_point: Bool,
+  rest: Text,
+) {
+  gap = pick(gaps, factor.gap)
+  sign = if has_sign { pick(signs, factor.sign) + gap } else { "" }
+  number = "{sign}{if has_point { "." } else { "" }}{factor.power}"
+  for letter in times_letters + e_letters {
+    start = letter + gap + number
+    expect Label.of(start + rest) is none
+    for ending in ["", ".00E-03", ",000", " 000", " cells/mL"] {
+      expect parse("1 ± 2 ({start}{ending})") fails ParseError { problem: :bad_label, .. }
+    }
+
+    for name in ["cut {start}", "{letter}a{number}", "{letter}={number}"] {
+      expect "{parse("1 ± 2 ({name})")}" == "1 ± 2 ({name})"
+    }
   }
 }
