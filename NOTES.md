@@ -20,7 +20,8 @@
 - A margin may gain zeros without being called rounded: `1.234 ± 0.01` in parentheses is `1.234(10)`, and `1e1%` is written as `10%`.
 - Zero has no sign and no significant digits, so `-0.00` is read as `0.00`. Its place still shows its precision, so shortening `± 0.00` to `± 0.0` is rounding. Converting it to or from a percentage isn't.
 - A percentage is of the value's magnitude, so its upper side is still upward when the value is negative.
-- A label starts with a letter, and holds no parentheses or control characters. One that starts like an exponent, such as `x10^3`, `x1e3`, `x0.001`, `e3` or `e-3 m`, is refused, whatever spaces, dashes or look-alike letters it has. So is one with a power such as `10^3` or `10⁻³` anywhere in it.
+- A label starts with a letter, and holds no parentheses or control characters. Besides x or e and a digit, it can't start like an exponent in raised or wide digits or with `^`, such as `x¹⁰`, `e⁻³`, `E²` or `e^3`, or have a power such as `10^3` or `10⁻³` anywhere in it. `χ²` and `E² term` are labels.
+- The look-alikes of x and e are the Cyrillic х and е and the Greek χ in either case, the Greek capital Ε, and wide or italic forms. Any dash counts as a sign, and one sign and one point may both come before the digit, as in `x-.5`.
 - Parenthesized digits can't follow a ± or lopsided margin, since the 5 in `12.3 ± 0.4 (5)` is often a count. `(1.23)` is refused, since in accounts it's negative.
 - A lopsided margin needs both sides. Without a slash their signs have to differ, so ranges and dates are refused.
 - An exponent after a closing parenthesis or a percent sign is shared, unless a number already has its own, which is refused.

@@ -39,7 +39,7 @@ fn main() {
 
 Units are refused, unless you call `parse_with_units`. Digit separators always are, and so are `12.3 ± 0.4e3` and `1.23e-2(0.04)`, whose exponent may or may not be shared. Parentheses around the whole measurement don't settle that, so `(12.3 ± 0.4e3)` is refused too. A number may have 5,000 digits when written without an exponent, unless you pass another `max_digits`.
 
-**A label is never interpreted.** `5 ± 2 (ppm)` is `5 ± 2` with the label `ppm`, and has no unit. A label that looks like an exponent, such as `(x10^3)`, is refused, but `(times 1000)` is just a label.
+**A label is never interpreted.** `5 ± 2 (ppm)` is `5 ± 2` with the label `ppm`, and has no unit. So that a factor isn't lost, a label is refused if it starts with x or e, in either case or as a look-alike, followed by a digit from 0 to 9. Spaces, a sign or a point may stand between them. That refuses `(x 1.00E-03)` and `(E6 cells/mL)`, and on purpose `(x1)` and `(E1 cut)` too, so write `(cut E1)`. Powers such as `(e⁻³)` and `(in units of 10^3)` are also refused, but `(times 1000)` is just a label. The same goes for a `Label` that you build.
 
 - `reading.bounds()` gives the exact bounds, and `bounds.has(number)` tests a number against them. **Several margins add up as a worst case,** and not in quadrature. A limit is unbounded on one side, and a bare number is its own bounds.
 - A `Number` is `coefficient` × 10^`place`, and has `significant_digits()`, `compare`, `add` and `subtract`. `==` tells `1.20` from `1.2`, but not `1.234(5)` from `1.234 ± 0.005`.

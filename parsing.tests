@@ -402,6 +402,20 @@ test "a factor isn't taken for a label" {
   expect read("1.2 ± 0.3 ({factor})") fails ParseError { problem: :bad_label, offset: 12 }
 }
 
+test "a power in raised or wide digits isn't taken for a label" {
+  power = each("x¹⁰", "ｘ１０", "x０.００１", "x１e３", "E²", "e⁻³ m")
+  expect read("1 ± 2 ({power})") fails ParseError { problem: :bad_label, offset: 8 }
+}
+
+test "only one sign and one point can stand between a factor's letter and its digit" {
+  expect read("1 ± 2 ({each("x-.5", "x.-5", "x + . 5")})") fails ParseError {
+    problem: :bad_label,
+    offset: 8,
+  }
+
+  expect read("1 ± 2 ({each("x...5", "x+-5", "x, 5", "E ± 1 GeV")})") succeeds
+}
+
 test "a name that starts with x or e and a digit can't be told from a factor, so it's refused" {
   name = each("E1 cut", "E1-E2", "x0", "x1", "x1 error", "e3 e3")
   expect read("1.2 ± 0.3 ({name})") fails ParseError { problem: :bad_label, offset: 12 }

@@ -74,7 +74,24 @@ fn looks_like_exponent(text: Str) -> Bool {
   }
 
   // NFKC makes superscripts, and wide and italic forms, into plain characters.
-  has_power_of_ten(visible) or starts_like_exponent(unicode.nfkc(visible).char_list())
+  starts_like_factor(visible)
+    or has_power_of_ten(visible)
+    or starts_like_exponent(unicode.nfkc(visible).char_list())
+}
+
+// Looks for x or e and then a digit, as in x1,000 or E-3. The digit is found before NFKC, or χ²
+// would count.
+fn starts_like_factor(text: Str) -> Bool {
+  (start, rest) = unicode.split_prefix_where(text, char => not char.is_digit())
+  chars = unicode.nfkc(start).char_list()
+  [letter, ..] = chars else return false
+  if rest.is_empty() or not (is_x(letter) or is_e(letter)) { return false }
+
+  match chars[1..] {
+    [] | ['.'] => true
+    [sign] | [sign, '.'] | ['.', sign] => is_sign(sign)
+    _ => false
+  }
 }
 
 fn has_power_of_ten(text: Str) -> Bool {
@@ -84,28 +101,37 @@ fn has_power_of_ten(text: Str) -> Bool {
   })
 }
 
-// The escapes are the Cyrillic and Greek letters that are typed for x and e.
+// Finds the powers whose digits aren't plain or don't come first, such as x¹⁰, e⁻³ and e^3.
 fn starts_like_exponent(chars: [Char]) -> Bool {
   match chars {
-    ['x' | 'X' | '\u{445}' | '\u{425}' | '\u{3c7}' | '\u{3a7}', ..] => match chars[1..] {
+    [letter, ..] if is_x(letter) => match chars[1..] {
       ['1', '0', ..] | ['0', '.', ..] => true
       ['1', 'e' | 'E', next, ..] => is_part_of_power(next)
       _ => false
     }
-    ['e' | 'E' | '\u{435}' | '\u{415}', next, ..] => {
+    [letter, next, ..] if is_e(letter) => {
       end = chars[1..].find_where(char => not is_part_of_power(char))
       power = if end is some(size) { chars[1..].first_items(size) } else { chars[1..] }
 
-      // Words may follow a power that has no sign, as in the label E1 cut.
+      // Words may follow a power that has no sign, as in the label E² term.
       power.any(char => char.is_digit()) and (end is none or not next.is_digit())
     }
     _ => false
   }
 }
 
-fn is_part_of_power(char: Char) -> Bool {
-  char is '0'..='9' | '^' | '+' | '−' or unicode.category(char) == :dash_punctuation
+// The escapes are the Cyrillic and Greek letters that are typed for x and e.
+fn is_x(char: Char) -> Bool {
+  char is 'x' | 'X' | '\u{445}' | '\u{425}' | '\u{3c7}' | '\u{3a7}'
 }
+
+fn is_e(char: Char) -> Bool { char is 'e' | 'E' | '\u{435}' | '\u{415}' | '\u{395}' }
+
+fn is_sign(char: Char) -> Bool {
+  char is '+' | '−' or unicode.category(char) == :dash_punctuation
+}
+
+fn is_part_of_power(char: Char) -> Bool { char is '0'..='9' | '^' or is_sign(char) }
 
 // Returns the margin ± `size`. The sign of `size` is ignored.
 pub fn Margin.symmetric(
