@@ -35,12 +35,19 @@ internal fn Unit.prefix_exponent_to(self, target: Unit) -> Int? {
 }
 
 // Returns what a number in this unit is multiplied by to be in `target`, or none if their
-// dimensions differ.
+// dimensions differ, or they're ratios of different dimensions.
 internal fn Unit.factor_to(self, target: Unit) -> Factor? {
   claim if @needs_shift_to(target) { result is none }
 
   quotient = @terms + target.terms.map(term => term.inverse())
   if not is_dimensionless(quotient) { return none }
+
+  // Taking mmol/mol to g/kg would need molar masses.
+  if @ratio_dividend() is some(from)
+      and target.ratio_dividend() is some(to)
+      and not is_dimensionless([from, to.inverse()]) {
+    return none
+  }
 
   var numerator = Integer.from_int(1), denominator = Integer.from_int(1)
   for symbol in Symbol.all {
@@ -50,6 +57,17 @@ internal fn Unit.factor_to(self, target: Unit) -> Factor? {
   }
 
   Factor.new(numerator, denominator, to_place(quotient.sum(term => term.exponent())))
+}
+
+// If the unit is one symbol divided by another of the same dimension, returns the one that's
+// divided, such as the mg of mg/kg or of kg⁻¹·mg.
+fn Unit.ratio_dividend(self) -> Term? {
+  [first, second] = @terms else return none
+  if not is_dimensionless(@terms) { return none }
+
+  // The terms of Hz/s⁻¹ are those of Hz·s, so only the spelling shows that it divides.
+  if @spelling.contains("/") or second.power < 0 < first.power { return first }
+  if first.power < 0 < second.power { second } else { none }
 }
 
 // Returns what takes a temperature to `target`, if one unit is °C alone and the other is K alone.
