@@ -54,6 +54,15 @@ test "a percentage that never ends is rounded outward" {
   expect rewritten("3 +2/+1", :percent) == "≈ 3 +67%/+33%"
 }
 
+test "a percentage that rounds up to a power of ten gains no digit" {
+  expect rewritten("1.002 ± 0.001", :percent) == "≈ 1.002 ± 0.10%"
+  expect rewritten("100.5 ± 1", :percent) == "≈ 100.5 ± 1.0%"
+  expect rewritten("10.1 ± 1", :percent) == "≈ 10.1 ± 10%"
+  expect rewritten("10.001 ± 1.00", :percent) == "≈ 10.001 ± 10.0%"
+  expect rewritten("1.002 +0.001/-0.002", :percent) == "≈ 1.002 +0.10%/-0.20%"
+  expect rewritten("1.02 ± 0.01", :percent) == "≈ 1.02 ± 0.99%"
+}
+
 test "no percentage of zero covers a margin" {
   expect rewrite(parse("0.0 ± 0.1"), :percent) fails PercentOfZero {}
   expect "{PercentOfZero {}}" == "a margin can't be written as a percentage of zero"
