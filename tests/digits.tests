@@ -1,6 +1,7 @@
 // Checks that a rewrite keeps as many digits as were asked for, and widens no more than it must. A
 // rewrite that threw away too much would still contain the old bounds.
 
+import big { Integer }
 import uncertainty { Limit, Measurement, Notation, Number, Precision, Reading, Relation, rewrite }
 import ./model { Built, Count, Doubt, Drawn, Figure, Model, Place }
 
@@ -134,4 +135,51 @@ test "a percentage is exact if a decimal can be, and otherwise covers its margin
   digits = max("{Int(side.coefficient).abs()}".size, 2)
   last_digit = Figure { coefficient: 1, place: nearer.place + nearer.significant_digits() - digits }
   expect margin.upper.subtract(margin.lower).compare(last_digit.number()) == 0
+}
+
+// Returns `side` as a percentage of `value`, rounded up to the digits that the side has, and at
+// least two. It's none if a decimal can be exact.
+fn inexact_percentage(side: Figure, value: Figure) -> Number? {
+  divisor = i128(value.coefficient.abs())
+  dividend = i128(side.coefficient) * 1_000_000_000_000_000_000
+  if dividend % divisor == 0 { return none }
+  digits = max("{side.coefficient.abs()}".size, 2)
+
+  // Starting from far too many digits, this drops one at a time until there are few enough.
+  var count = -(-dividend).floor_div(divisor)
+  var place = side.place - value.place + 2 - 18
+  while "{count.abs()}".size > digits {
+    count = -(-count).floor_div(10)
+    place += 1
+  }
+
+  // A percentage is written without an exponent.
+  for _ in 0..place { count *= 10 }
+  Number.new(Integer.from_i128(count), i32(min(place, 0)))
+}
+
+fn check_percentage(side: Figure, value: Figure) {
+  if value.coefficient == 0 { return }
+  upper = inexact_percentage(side, value) else return
+  mirrored = inexact_percentage(Figure { ..side, coefficient: -side.coefficient }, value)
+  doubt = Doubt { one: side, other: side, is_percent: false, label: none }
+  result = rewrite(Model { value, doubts: [doubt], exponent: 0 }.reading(), :percent)
+  :measured(measurement) = result.reading else panic("it's a measurement")
+  expect measurement.margins[0].upper == upper
+  expect measurement.margins[0].lower.negated() == mirrored
+}
+
+test "a percentage that can't be exact has its margin's count of digits, and at least two" (
+  value: Drawn,
+  side: Drawn,
+) {
+  check_percentage(side.figure(), value.figure())
+
+  // Drawn numbers seldom carry, so these values put the percentage beside a power of ten.
+  for scale in [1, 10, 100, 1_000] {
+    for step in [-1, 1] {
+      coefficient = Int(side.coefficient) * scale + step
+      check_percentage(side.figure(), Figure { coefficient, place: value.place })
+    }
+  }
 }
