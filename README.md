@@ -162,6 +162,7 @@ Where the proofs stop:
 - That no other unit that holds °C converts to one with K in its place, and how many digits a percentage of a temperature has as a plain margin. Generated temperatures are compared digit for digit with a model in plain integers, and are taken there and back through their text.
 - That a result's `text` is in the chosen notation, and reads back as its `reading`, unit and all. That's tried on those texts and on readings built by hand.
 - That the rules which count significant digits keep as many as were asked for, that margins end where the rule says, and that they're widened no more than they must be.
+- That a percentage which can't be exact has as many digits as its margin had, and at least two.
 - That `:as_written` rounds nothing in `:parentheses`, `:plus_minus` or `:lopsided`, even between °C and K, and that `:percent` only fails on a value that is or rounds to zero.
 - That numbers at the furthest places that `Number.new` allows don't reach the deliberate panic. Parsing stays within 2^32 places of the point.
 

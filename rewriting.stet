@@ -416,7 +416,9 @@ fn to_percent(offset: Number, value: Number, digits: Size, fewest_inexact: Size)
   shortened = if percent.percent_of(value).compare(offset) == 0 {
     percent.trimmed(percent.place_of_digit(digits))
   } else {
-    percent.rounded(percent.place_of_digit(inexact_digits), :ceiling)
+    // A carry adds a digit, as when 0.0998 becomes 0.100.
+    rounded = percent.rounded(percent.place_of_digit(inexact_digits), :ceiling)
+    rounded.trimmed(rounded.place_of_digit(inexact_digits))
   }
 
   proof shares_keep_order(percent, shortened, value)
