@@ -1,7 +1,7 @@
 # Notes
 
 ## Open questions about the spec
-- **What becomes of a percentage margin between °C and K?** The ticket doesn't say. Keeping the percentage would move the bounds, and from K to °C would usually narrow them. So it keeps its size in degrees: `20.0 °C ± 5%` is `(293.15 ± 1.0) K`. `:percent` then starts from that plain margin and its digits, and gives `(293.15 ± 0.35%) K`, rounded.
+- **Should wide digits and the wide `％` count in the rules on labels and on units that hold `%`?** The owner's rules name a digit from 0 to 9 and `%`, so only those count. `(x１,000)` is a label, and with `％RH` listed, `45 ％RH ± 2%` is read as 2% of 45.
 
 ## Rules that must always hold
 1. What I wrote is what I get: the value and each margin are exact, and `1.20` isn't `1.2`.
@@ -30,7 +30,7 @@
 - With several margins, the widest one makes up for the value having moved.
 - If the smallest side rounds to zero, a rule that counts a margin's digits then counts the next smallest. So at one margin digit `25.006 +5.000/+0.012` is `25.0 +5.1/-0.0`.
 - A symmetric margin stays symmetric when it's rounded, except in `:lopsided` notation.
-- A percentage is exact if a decimal can be. Otherwise it's rounded outward to as many digits as the margin had, and at least two. Only `:margin_digits` and `:particle_data_group` shorten it.
+- A percentage is exact if a decimal can be. Otherwise it's rounded outward to as many digits as the margin had, and at least two, even after a carry. Only `:margin_digits` and `:particle_data_group` shorten it.
 - A measurement is written with one exponent, which is never below the last digit of any of its numbers, even a zero. So `1.5e-9 +2e-10/0` is `0.0000000015 +0.0000000002/-0`, even with `:scientific`.
 - On a limit, the precision rules count the digits of its threshold. On a bare number, those that count a margin's digits do nothing, or fail if a conversion needs a last place.
 - A rewrite isn't held to `max_digits`, so reading back a number that was close to it, or was converted to thousands of digits, may need a larger one.
@@ -45,6 +45,7 @@
 - An exponent can't come straight after a unit, as in `5 mm × 10³`.
 - After a factor that isn't a power of ten, a zero ends at the rule's place like any other number, and has no significant digits to lose.
 - After such a factor, a percentage's digits follow the margin as it was written, and aren't endless: `1.250 ± 0.005 in` at three margin digits is `(31.750 ± 0.4%) mm`.
+- Between °C and K, `:percent` starts from the plain margin that a percentage became, and its digits. So `20.0 °C ± 5%` gives `(293.15 ± 0.35%) K`, rounded.
 - °C or K is alone if it's the only symbol and its power is 1, so `K¹` converts to °C, and `K·m/m` doesn't.
 - A ratio with a slash has the dimension of what's before the slash, so `cm⁻¹/m⁻¹` doesn't convert to `mm/m`. Without one, a ratio has a positive and a negative power, in either order, so `Hz·s` isn't one.
 - `ppm/%` is a ratio too, with no dimension, so it doesn't convert to `mg/kg`.
