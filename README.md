@@ -39,6 +39,11 @@ fn main() {
 
 Units are refused, unless you call `parse_with_units`. Digit separators always are, and so are `12.3 ± 0.4e3` and `1.23e-2(0.04)`, whose exponent may or may not be shared. Parentheses around the whole measurement don't settle that, so `(12.3 ± 0.4e3)` is refused too. A number may have 5,000 digits when written without an exponent, unless you pass another `max_digits`.
 
+Three spellings are read with no warning in a way that their writer may not have meant:
+- **An exponent on the value alone isn't shared.** `1.60 × 10⁻¹⁹ ± 0.02` has the margin 0.02. To share it, write `(1.60 ± 0.02) × 10⁻¹⁹`.
+- **A `%` after several margins belongs to the last alone.** `12.3 ± 0.4 ± 0.5 %` has the bounds [11.8385, 12.7615], and no unit. If it's the unit, write `(12.3 ± 0.4 ± 0.5) %`.
+- **A number in parentheses is the margin itself only if that number has a point.** Otherwise it counts the value's last digits. So `12.3(+1.5/-2)` is `12.3 +1.5/-0.2`, and `1.007276(1.5)` is `1.007276 ± 1.5`.
+
 **A label is never interpreted.** `5 ± 2 (ppm)` is `5 ± 2` with the label `ppm`, and has no unit. So that a factor isn't lost, a label is refused if it starts with x or e, in either case or as a look-alike, followed by a digit from 0 to 9. Spaces, a sign or a point may stand between them. That refuses `(x 1.00E-03)` and `(E6 cells/mL)`, and on purpose `(x1)` and `(E1 cut)` too, so write `(cut E1)`. Powers such as `(e⁻³)` and `(in units of 10^3)` are also refused, but `(times 1000)` is just a label. The same goes for a `Label` that you build.
 
 - `reading.bounds()` gives the exact bounds, and `bounds.has(number)` tests a number against them. **Several margins add up as a worst case,** and not in quadrature. A limit is unbounded on one side, and a bare number is its own bounds.

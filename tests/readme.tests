@@ -22,6 +22,16 @@ test "each listed spelling has the bounds that it should" {
   expect "{parse(text).bounds()}" == bounds
 }
 
+test "the spellings that may not mean what their writer did" {
+  expect parse("1.60 × 10⁻¹⁹ ± 0.02") == parse("1.60e-19 ± 2e-2")
+  expect parse("12.3(+1.5/-2)") == parse("12.3 +1.5/-0.2")
+  expect parse("1.007276(1.5)") == parse("1.007276 ± 1.5")
+
+  last_alone = parse_with_units("12.3 ± 0.4 ± 0.5 %")
+  expect "{last_alone.bounds()}" == "[11.8385, 12.7615]" and last_alone.unit() is none
+  expect "{parse_with_units("(12.3 ± 0.4 ± 0.5) %").bounds()}" == "[11.4, 13.2]"
+}
+
 test "the table of notations" {
   (notation, lopsided, symmetric) = each(
     (Notation.parentheses, "5.0(+2/-1)", "200(3)"),
