@@ -99,6 +99,8 @@ type Parser {
   latest_exponent: Size? = none,
   // Whether a unit came straight after the value.
   has_value_unit: Bool = false,
+  // Whether that unit holds a percent sign.
+  has_percent_unit: Bool = false,
   // Whether margins end in a unit too. The first that isn't a percentage decides.
   has_margin_units: Bool? = none,
   // Where the text after the latest unit starts.
@@ -151,6 +153,7 @@ fn Parser.measurement(edit self) -> Measurement {
   value = @value()
   value_unit = @unit()
   @has_value_unit = value_unit is not none
+  @has_percent_unit = value_unit?.has_percent_sign() else false
   var margins = List<Margin>()
   var final_exponent: Size? = none
   var unread = @scanner.remaining()
@@ -201,7 +204,7 @@ fn Parser.expect_no_unit_after_percent(edit self) {
 fn Parser.in_value_unit(edit self, margin: Margin, value_unit: Unit) -> Margin {
   if margin.is_percent {
     // A data sheet's 45 %RH ± 2% means 43 to 47, and not 2% of 45.
-    if value_unit.has_percent_sign() { fail @error(:ambiguous_percent) }
+    if @has_percent_unit { fail @error(:ambiguous_percent) }
     return margin
   }
 
