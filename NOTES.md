@@ -1,8 +1,5 @@
 # Notes
 
-## Open questions about the spec
-- **Should wide digits and the wide `％` count in the rules on labels and on units that hold `%`?** The owner's rules name a digit from 0 to 9 and `%`, so only those count. `(x１,000)` is a label, and with `％RH` listed, `45 ％RH ± 2%` is read as 2% of 45.
-
 ## Rules that must always hold
 1. What I wrote is what I get: the value and each margin are exact, and `1.20` isn't `1.2`.
 2. A limit never turns into a measured value, or into a limit on the other side.
@@ -28,7 +25,7 @@
 - An exponent that may or may not be shared is refused even if percentages follow it, as in `12.3 ± 0.4e3 ± 5%`, if it's on the last percentage, as in `1.2 ± 0.3e-3%`, or if there are units, as in `1.2 g ± 3e-4 g`. `1.23e-2(0.04)` is refused unless its exponent is 0.
 - A bare number whose value is moved by rounding gains a margin that reaches back to it: `1.234` at two decimals is `1.23 ± 0.01`.
 - With several margins, the widest one makes up for the value having moved.
-- If the smallest side rounds to zero, a rule that counts a margin's digits then counts the next smallest. So at one margin digit `25.006 +5.000/+0.012` is `25.0 +5.1/-0.0`.
+- If the smallest side rounds to zero, and the next smallest has more digits than the rule allows, the last place moves up by just one. So at one margin digit `25.00006 +5.00000/+0.00012` is `25.000 +5.001/-0.000`.
 - A symmetric margin stays symmetric when it's rounded, except in `:lopsided` notation.
 - A percentage is exact if a decimal can be. Otherwise it's rounded outward to as many digits as the margin had, and at least two, even after a carry. Only `:margin_digits` and `:particle_data_group` shorten it.
 - A measurement is written with one exponent, which is never below the last digit of any of its numbers, even a zero. So `1.5e-9 +2e-10/0` is `0.0000000015 +0.0000000002/-0`, even with `:scientific`.

@@ -44,7 +44,7 @@ Three spellings are read with no warning in a way that their writer may not have
 - **A `%` after several margins belongs to the last alone.** `12.3 ± 0.4 ± 0.5 %` has the bounds [11.8385, 12.7615], and no unit. If it's the unit, write `(12.3 ± 0.4 ± 0.5) %`.
 - **A number in parentheses is the margin itself only if that number has a point.** Otherwise it counts the value's last digits. So `12.3(+1.5/-2)` is `12.3 +1.5/-0.2`, and `1.007276(1.5)` is `1.007276 ± 1.5`.
 
-**A label is never interpreted.** `5 ± 2 (ppm)` is `5 ± 2` with the label `ppm`, and has no unit. So that a factor isn't lost, a label is refused if it starts with x or e, in either case or as a look-alike, followed by a digit from 0 to 9. Spaces, a sign or a point may stand between them. That refuses `(x 1.00E-03)` and `(E6 cells/mL)`, and on purpose `(x1)` and `(E1 cut)` too, so write `(cut E1)`. Powers such as `(e⁻³)` and `(in units of 10^3)` are also refused, but `(times 1000)` is just a label. The same goes for a `Label` that you build.
+**A label is never interpreted.** `5 ± 2 (ppm)` is `5 ± 2` with the label `ppm`, and has no unit. So that a factor isn't lost, a label is refused if it starts with x or e, in either case or as a look-alike, followed by a digit from 0 to 9. Spaces, a sign or a point may stand between them. That refuses `(x 1.00E-03)` and `(E6 cells/mL)`, and on purpose `(x1)` and `(E1 cut)` too, so write `(cut E1)`. Powers such as `(e⁻³)` and `(in units of 10^3)` are also refused, but `(times 1000)` is just a label. The same goes for a `Label` that you build. Wide digits don't count as digits from 0 to 9, so `(x１,000)` is a label.
 
 - `reading.bounds()` gives the exact bounds, and `bounds.has(number)` tests a number against them. **Several margins add up as a worst case,** and not in quadrature. A limit is unbounded on one side, and a bare number is its own bounds.
 - A `Number` is `coefficient` × 10^`place`, and has `significant_digits()`, `compare`, `add` and `subtract`. `==` tells `1.20` from `1.2`, but not `1.234(5)` from `1.234 ± 0.005`.
@@ -102,7 +102,7 @@ A unit is symbols joined by `·` or spaces, each with an optional power from -9 
 - The unit comes at the end, as in `12.3 ± 0.4 mm`, `12.3(4)mm` and `<0.05 mg/L`, or after the value, as in `25 mm +0.2/-0.1` and `100 Ω ± 5%`.
 - If it's after the value, every margin that isn't a percentage ends in a unit too, or none does. Those may differ from the value's in their prefixes, and are converted exactly.
 - `12.3 ± 0.4%` has a percentage margin and no unit. In `(12.3 ± 0.4)%`, `12.3(4)%` and `<5%` the sign is the unit.
-- A percentage margin can't follow a unit with a `%` anywhere in it, even in a listed word, so `12.3% ± 0.4%` and `45 %RH ± 2%` are refused. Write `(45 ± 2) %RH` for 43 to 47, or `(45 ± 2%) %RH` for 2% of the value.
+- A percentage margin can't follow a unit with a `%` anywhere in it, even in a listed word, so `12.3% ± 0.4%` and `45 %RH ± 2%` are refused. Write `(45 ± 2) %RH` for 43 to 47, or `(45 ± 2%) %RH` for 2% of the value. Only the plain `%` counts, so with the wide `％RH` listed, `45 ％RH ± 2%` is read as 2% of 45.
 - A percentage margin can't be followed directly by the unit, since `0.5 ± 0.1 % K⁻¹` may mean `(0.5 ± 0.1%) K⁻¹` or `(0.5 ± 0.1) % K⁻¹`. So `0.5 ± 0.1 %/K` and `100 ± 5% Ω` are refused too. Write `100 Ω ± 5%`, `(100 ± 5%) Ω` or `100 ± 5% (tol) Ω`.
 - A rewrite writes the unit once, at the end, as it was spelled: `(100 ± 5%) Ω`. `==` compares that spelling too.
 

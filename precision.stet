@@ -4,14 +4,21 @@ import ./number { Number }
 
 pub type Digits = u16 where it >= 1
 
-// How many digits a rewrite keeps. These only ever drop digits, so asking for more than a reading
-// has leaves it alone. A limit has just one number, and each rule counts the digits of that. A
-// percentage has its own digits, which only the last two rules shorten.
-// - `as_written`: all of them
-// - `decimals(n)`: n after the point, or for a negative n, none below tens, hundreds and so on
-// - `value_digits(n)`: n significant digits of the value, and the margins end where it does
-// - `margin_digits(n)`: n of the smallest margin, and the rest end where it does
-// - `particle_data_group`: the same, with two if that margin starts below 355, and otherwise one
+// Chooses the last place of a rewrite.
+// - `as_written`: there is none, so every digit is kept
+// - `decimals(n)`: n after the point, or for a negative n, the tens, the hundreds and so on
+// - `value_digits(n)`: that of the value's nth significant digit. A zero counts from its last digit
+// - `margin_digits(n)`: that of the nth significant digit of the smallest side that isn't zero
+// - `particle_data_group`: the same, with two if that side starts below 355, and otherwise one
+//
+// The value and the margins are rounded at that place if they go past it, and aren't padded to
+// reach it. So a margin may be widened while the value stays as it was: at three value digits,
+// 1.2 ± 0.005 is 1.2 ± 0.01. A conversion comes first, and may add digits. After a factor that
+// isn't a power of ten, each number is taken to have endless digits, and so ends exactly at that
+// place.
+//
+// A limit has just one number, and each rule counts the digits of that. A percentage has its own
+// digits, which only the last two rules shorten.
 pub type Precision =
   | as_written
   | decimals(i16)
