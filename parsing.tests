@@ -279,6 +279,12 @@ test "an exponent moves the point and keeps the digits" {
   expect read("< 5e-2") == read("<0.05")
 }
 
+test "a space may come before an exponent's sign, but not after it" {
+  expect read(each("5e -2", "5 × 10^ -2", "5 × 10 ⁻²")) == read("0.05")
+  expect read("5e- 2") fails ParseError { problem: :expected_exponent, offset: 2 }
+  expect read("5 × 10⁻ ²") fails ParseError { problem: :expected_exponent, offset: 7 }
+}
+
 test "a shared exponent covers the value and every margin" {
   text = each("(1.23 ± 0.04)e-2", "(1.23±0.04) × 10⁻²", "1.23(4)e-2", "1.23(0.04) × 10^-2")
   expect read(text) == read("0.0123 ± 0.0004")
@@ -405,6 +411,13 @@ test "a factor isn't taken for a label" {
 test "a power in raised or wide digits isn't taken for a label" {
   power = each("x¹⁰", "ｘ１０", "x０.００１", "x１e３", "E²", "e⁻³ m")
   expect read("1 ± 2 ({power})") fails ParseError { problem: :bad_label, offset: 8 }
+}
+
+test "raised, lowered or wide digits only refuse a label if they spell a power" {
+  label = each("x²", "x₁", "E²/c", "x１,000")
+  expect "{read("1.2 ± 0.3 ({label})")}" == "1.2 ± 0.3 ({label})"
+  power = each("x₁₀", "e₃", "e⁺³ m")
+  expect read("1.2 ± 0.3 ({power})") fails ParseError { problem: :bad_label, offset: 12 }
 }
 
 test "only one sign and one point can stand between a factor's letter and its digit" {

@@ -63,6 +63,12 @@ test "a percentage that rounds up to a power of ten gains no digit" {
   expect rewritten("1.02 ± 0.01", :percent) == "≈ 1.02 ± 0.99%"
 }
 
+test "whether a percentage carries depends on how many digits it keeps" {
+  expect rewritten("1.002 ± 0.001", :percent, :margin_digits(3)) == "≈ 1.002 ± 0.0999%"
+  expect rewritten("1.002 ± 0.001", :percent, :particle_data_group) == "≈ 1.002 ± 0.10%"
+  expect rewritten("88 ± 95", :percent) == "≈ 88 ± 110%"
+}
+
 test "no percentage of zero covers a margin" {
   expect rewrite(parse("0.0 ± 0.1"), :percent) fails PercentOfZero {}
   expect "{PercentOfZero {}}" == "a margin can't be written as a percentage of zero"
@@ -109,10 +115,16 @@ test "ties go to the even digit, unless a mode is chosen" {
   expect rewrite(parse("1.35(50)"), :parentheses, :decimals(1)).text == "1.4(6)"
 }
 
-test "asking for more digits than there are changes nothing" {
+test "a last place that no number goes past changes nothing" {
   precision = each(Precision.decimals(5), :value_digits(9), :margin_digits(2))
   expect rewritten("1.2 ± 0.05", :plus_minus, precision) == "1.2 ± 0.05"
   expect rewritten("1.20", :plus_minus, precision) == "1.20"
+}
+
+test "a count of the value's digits may widen a margin, even if the value has fewer" {
+  expect rewritten("25 +0.035/+0.022", :plus_minus, :value_digits(3)) == "≈ 25 +0.1/-0.0"
+  expect rewritten("1.2 ± 0.005", :plus_minus, :value_digits(3)) == "≈ 1.2 ± 0.01"
+  expect rewritten("0 ± 0.0005", :plus_minus, :value_digits(2)) == "≈ 0 ± 0.1"
 }
 
 test "dropping a zero counts as rounding" {
@@ -158,6 +170,11 @@ test "a rule that counts a margin's digits is applied once more to the rounded m
   expect rewritten("1.000 ± 0.91", :plus_minus, :particle_data_group) == "≈ 1.0 ± 1.0"
   expect rewritten("25.006 +0.135/+0.012", :plus_minus, :margin_digits(1)) == "≈ 25.0 +0.2/-0.0"
   expect rewritten("25.006 +5.000/+0.012", :plus_minus, :margin_digits(1)) == "≈ 25.0 +5.1/-0.0"
+}
+
+test "a side that rounds to zero moves the last place by just one" {
+  expect rewritten("25.00006 +5.00000/+0.00012", :plus_minus, :margin_digits(1))
+    == "≈ 25.000 +5.001/-0.000"
 }
 
 test "the smallest margin sets the digits" {

@@ -126,6 +126,7 @@ test "digits are counted in the exact number, and again after a carry" {
   expect converted("11.99 in", "ft", :value_digits(3)) == "≈ (0.999 ± 0.001) ft"
   expect converted("11.99 in", "ft", :value_digits(2)) == "≈ (1.0 ± 0.1) ft"
   expect converted("<11.99 in", "ft", :value_digits(3)) == "≈ <1.00 ft"
+  expect converted("<3.936 in", "mm", :value_digits(3)) == "≈ <100 mm"
   expect converted("12 ± 4 in", "ft", :particle_data_group) == "≈ (1.00 ± 0.34) ft"
   expect converted("12 ± 4.259 in", "ft", :particle_data_group, :percent) == "≈ (1.00 ± 40%) ft"
   expect converted("12 ± 4.260 in", "ft", :particle_data_group, :percent) == "≈ (1.0 ± 40%) ft"

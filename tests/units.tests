@@ -1,7 +1,7 @@
 // Reads and writes texts that have units.
 
 import uncertainty {
-  Exponent, Limit, Measurement, Notation, ParseError, Reading, Relation, parse, parse_unit,
+  Exponent, Limit, Measurement, Notation, ParseError, Problem, Reading, Relation, parse, parse_unit,
   parse_with_units, rewrite,
 }
 import ./model { Built, Rule }
@@ -243,6 +243,10 @@ test "so could a percentage after any unit that holds a percent sign" {
   expect parse_with_units(text, ["%RH"]) fails ParseError { problem: :ambiguous_percent, .. }
 }
 
+test "a wide percent sign in a listed word isn't taken for one" {
+  expect "{parse_with_units("45 ％RH ± 2%", ["％RH"]).bounds()}" == "[44.1, 45.9]"
+}
+
 table Symbol     | spelling: Str | has_percent_sign: Bool {
   kelvin         | "K"           | false
   ppm            | "ppm"         | false
@@ -314,6 +318,32 @@ test "an exponent is shared as it is without a unit, but can't come straight aft
   expect parse_with_units("1.2 g ± 3e-4 g") fails ParseError { problem: :ambiguous_exponent, .. }
   text = each("5 mm ± 1 mm × 10³", "5 mm·10³", "5 mm e3")
   expect parse_with_units(text) fails ParseError { problem: :unexpected_text, .. }
+}
+
+test "an exponent is shared if anything stands between it and the latest unit" {
+  (text, bounds, unit) = each(
+    ("5 mm ± 1 mm (a) × 10³", "[4e3, 6e3]", "mm"),
+    ("5 mm (1) × 10³", "[4e3, 6e3]", "mm"),
+    ("5 m ± 2 mm ± 1% × 10³", "[4948, 5052]", "m"),
+  )
+
+  reading = parse_with_units(text)
+  expect "{reading.bounds()}" == bounds and reading.unit() == parse_unit(unit)
+}
+
+test "a space can't follow the sign of a unit's power" {
+  expect parse_with_units("5 m⁻ ²") fails ParseError { problem: :bad_power, offset: 3 }
+}
+
+test "which of two faults is reported" {
+  (text, problem, offset) = each(
+    ("(5 ± 1e1", Problem.ambiguous_exponent, 7),
+    ("5 ± 1%/foo", Problem.unknown_unit, 8),
+    ("45 %RH ± 2 mm ± 2%", Problem.different_margin_unit, 12),
+    ("45 %RH ± 2% ± 2 mm", Problem.ambiguous_percent, 12),
+  )
+
+  expect parse_with_units(text, ["%RH"]) fails ParseError { problem, offset }
 }
 
 test "each refusal of a unit says where and why" {
