@@ -1,75 +1,14 @@
 // Reads the notations that README.md lists.
 
 import big { Integer, Nat }
-import scan
 import unicode
+import ./cursor { Cursor, Sign, minus_signs, superscript_digits, times_signs }
 import ./number { Number }
+import ./parse_error { ParseError }
 import ./reading { Label, Limit, Margin, Measurement, Reading, Relation }
 import ./unit as units { Power, Term, Unit }
 
-// Says what's wrong with a text, and at which byte.
-pub data ParseError { problem: Problem, offset: Size }
-
-pub type Problem =
-  | expected_number
-  | expected_margin
-  | expected_closing_parenthesis
-  | expected_exponent
-  | ambiguous_exponent
-  | expected_other_side
-  | mixed_percent
-  | bad_label
-  | margin_on_limit
-  | unexpected_text
-  | too_many_digits(u32)
-  | unknown_unit
-  | bad_power
-  | ambiguous_slash
-  | ambiguous_min
-  | ambiguous_percent
-  | mixed_units
-  | different_margin_unit
-  | percent_before_unit
-
-pub ParseError is Shown {
-  fn text(self) -> Text {
-    message: Text = match @problem {
-      :expected_number => "expected a number"
-      :expected_margin => "expected a margin, as in (1.2 ± 0.3)"
-      :expected_closing_parenthesis => "expected a closing parenthesis"
-      :expected_exponent => "expected an exponent, as in e-5 or × 10^-5"
-      :ambiguous_exponent =>
-        "write (1.2 ± 0.3)e4 if this exponent is shared, or 1.2e0 ± 0.3e4 if it isn't"
-      :expected_other_side => "expected the margin's other side, as in +0.2/-0.1"
-      :mixed_percent => "both sides of a margin must be percentages, or neither"
-      :bad_label => "expected a label, such as (stat)"
-      :margin_on_limit => "a limit can't have a margin"
-      :unexpected_text => "unexpected text"
-      :too_many_digits(limit) => "a number needs more than max_digits ({limit}) digits"
-      :unknown_unit => "expected a unit's symbol, such as mm, or one of the listed words"
-      :bad_power => "expected a power from -9 to 9, as in m^-2 or m⁻²"
-      :ambiguous_slash =>
-        "only one symbol may follow a unit's slash, so use powers, as in W·m⁻¹·K⁻¹"
-      :ambiguous_min => "write ≥5 mm if min is a limit, or 5 mm·min if it's minutes"
-      :ambiguous_percent =>
-        "write (12.3 ± 0.4) % if this sign is the unit, or (12.3 ± 0.4%) % if it isn't"
-      :mixed_units => "every margin that isn't a percentage must have a unit, or none"
-      :different_margin_unit => "a margin's unit may only differ from the value's in its prefixes"
-      :percent_before_unit =>
-        "write (0.5 ± 0.1%) K⁻¹ if the margin is a percentage, or (0.5 ± 0.1) % K⁻¹ if it isn't"
-    }
-
-    "at byte {@offset}: {message}"
-  }
-}
-
-const digits = ascii_set("0123456789")
-
-// Typeset tables use a true minus sign or an en dash.
-const minus_signs: List<Text> = ["-", "−", "–"]
 const plus_minus_signs: List<Text> = ["±", "+/-", "+/−", "+-"]
-const times_signs: List<Text> = ["×", "x", "X", "*", "·", "⋅"]
-const superscript_digits: List<Char> = "⁰¹²³⁴⁵⁶⁷⁸⁹".char_list()
 
 // These have a meaning of their own next to a unit, so no symbol holds one.
 const symbol_stops: List<Char> = "()±+-−–×*·⋅/^⁺⁻".char_list() + superscript_digits
@@ -87,7 +26,7 @@ const relation_signs: List<(Text, Relation)> = [
 ]
 
 type Parser {
-  scanner: scan.Scanner,
+  cursor: Cursor,
   max_digits: u32,
   // The caller's own symbols, or none if units aren't to be read.
   words: [Text]? = none,
@@ -108,33 +47,33 @@ type Parser {
 }
 
 pub fn parse(text: Str, max_digits: u32, words: [Text]? = none) -> Reading fails ParseError {
-  var parser = Parser { scanner: scan.new(text), max_digits, words }
+  var parser = Parser { cursor: Cursor.new(text), max_digits, words }
   reading: Reading = match parser.relation() {
     some(relation) => :limit(parser.limit(relation))
     none => :measured(parser.measurement())
   }
 
-  parser.expect_end()
+  parser.cursor.expect_end()
   reading
 }
 
 pub fn parse_number(text: Str, max_digits: u32) -> Number fails ParseError {
-  var parser = Parser { scanner: scan.new(text), max_digits }
+  var parser = Parser { cursor: Cursor.new(text), max_digits }
   number = parser.value().number
-  parser.expect_end()
+  parser.cursor.expect_end()
   number
 }
 
 pub fn parse_unit(text: Str, words: [Text]) -> Unit fails ParseError {
-  var parser = Parser { scanner: scan.new(text), max_digits: 0, words }
-  unit = parser.unit() else fail parser.error(:unknown_unit)
-  parser.expect_end()
+  var parser = Parser { cursor: Cursor.new(text), max_digits: 0, words }
+  unit = parser.unit() else fail parser.cursor.error(:unknown_unit)
+  parser.cursor.expect_end()
   unit
 }
 
 fn Parser.relation(edit self) -> Relation? {
   for (sign, relation) in relation_signs {
-    if @eat(sign) { return relation }
+    if @cursor.eat(sign) { return relation }
   }
 
   none
@@ -143,20 +82,20 @@ fn Parser.relation(edit self) -> Relation? {
 fn Parser.limit(edit self, relation: Relation) -> Limit {
   threshold = @value()
   unit = @unit()
-  start = @next_offset()
+  start = @cursor.next_offset()
   if @margin(threshold) is not none { fail ParseError { problem: :margin_on_limit, offset: start } }
   Limit { relation, threshold: threshold.number, unit }
 }
 
 fn Parser.measurement(edit self) -> Measurement {
-  is_grouped = @eat("(")
+  is_grouped = @cursor.eat("(")
   value = @value()
   value_unit = @unit()
   @has_value_unit = value_unit is not none
   @has_percent_unit = value_unit?.has_percent_sign() else false
   var margins = List<Margin>()
   var final_exponent: Size? = none
-  var unread = @scanner.remaining()
+  var unread = @cursor.scanner.remaining()
   while @margin(value) is some(written) {
     margin = if value_unit is some(unit) { @in_value_unit(written, unit) } else { written }
     margins.push(Margin { ..margin, label: @label() })
@@ -167,8 +106,8 @@ fn Parser.measurement(edit self) -> Measurement {
     }
 
     // Every margin has a digit, but this shows an importer's compiler that the loop ends.
-    if @scanner.remaining() >= unread { fail @error(:unexpected_text) }
-    unread = @scanner.remaining()
+    if @cursor.scanner.remaining() >= unread { fail @cursor.error(:unexpected_text) }
+    unread = @cursor.scanner.remaining()
   }
 
   // Some tools share the exponent of 12.3 ± 0.4e3 with the value, and others don't.
@@ -178,7 +117,7 @@ fn Parser.measurement(edit self) -> Measurement {
 
   if is_grouped {
     // In accounts, (1.23) is a negative number.
-    if margins.is_empty() { fail @error(:expected_margin) }
+    if margins.is_empty() { fail @cursor.error(:expected_margin) }
     @expect_closing()
   } else if value_unit is none
       and margins.last() is some(last)
@@ -196,7 +135,7 @@ fn Parser.measurement(edit self) -> Measurement {
 // The % of 0.5 ± 0.1 % K⁻¹ or 0.5 ± 0.1 %/K may be the margin's or the unit's.
 fn Parser.expect_no_unit_after_percent(edit self) {
   _ = @joint()
-  offset = @next_offset()
+  offset = @cursor.next_offset()
   if @unit() is not none { fail ParseError { problem: :percent_before_unit, offset } }
 }
 
@@ -204,12 +143,12 @@ fn Parser.expect_no_unit_after_percent(edit self) {
 fn Parser.in_value_unit(edit self, margin: Margin, value_unit: Unit) -> Margin {
   if margin.is_percent {
     // A data sheet's 45 %RH ± 2% means 43 to 47, and not 2% of 45.
-    if @has_percent_unit { fail @error(:ambiguous_percent) }
+    if @has_percent_unit { fail @cursor.error(:ambiguous_percent) }
     return margin
   }
 
   // Digits in parentheses count the value's own, so they can't be in another unit.
-  start = @next_offset()
+  start = @cursor.next_offset()
   own_unit = if @has_open_margin { @unit() } else { none }
   has_unit = own_unit is not none
   if @has_margin_units is some(expected) and has_unit != expected {
@@ -226,7 +165,7 @@ fn Parser.in_value_unit(edit self, margin: Margin, value_unit: Unit) -> Margin {
 
 // Reads the exponent that may follow a whole measurement, and applies it to all but percentages.
 fn Parser.with_shared_exponent(edit self, measurement: Measurement) -> Measurement {
-  start = @next_offset()
+  start = @cursor.next_offset()
 
   // In 5 mm ± 1 mm × 10³, it might belong to the last number alone.
   if @after_unit == start { return measurement }
@@ -251,7 +190,7 @@ type Setting = in_the_open | in_parentheses(Written)
 type Amount { number: Number, is_percent: Bool }
 
 fn Parser.margin(edit self, value: Written) -> Margin? {
-  if @eat_any(plus_minus_signs) {
+  if @cursor.eat_any(plus_minus_signs) {
     @has_open_margin = true
     return @symmetric(:in_the_open)
   }
@@ -262,7 +201,7 @@ fn Parser.margin(edit self, value: Written) -> Margin? {
   }
 
   // In 12.3 ± 0.4 (5), the 5 is more likely a count of samples than a second margin.
-  if @has_open_margin or @is_at_label() or not @eat("(") { return none }
+  if @has_open_margin or @is_at_label() or not @cursor.eat("(") { return none }
   setting = Setting.in_parentheses(value)
   margin = @lopsided(setting) else @symmetric(setting)
   @expect_closing()
@@ -276,13 +215,13 @@ fn Parser.symmetric(edit self, setting: Setting) -> Margin {
 
 // Reads two signed sides, in either order. Beside a slash, a zero needs no sign.
 fn Parser.lopsided(edit self, setting: Setting) -> Margin? {
-  first_sign = @sign()
+  first_sign = @cursor.sign()
   if first_sign is none and not @is_at_zero_and_slash() { return none }
   first = @amount(setting)
 
-  has_slash = @eat("/")
-  missing_side = @error(:expected_other_side)
-  second_sign = @sign()
+  has_slash = @cursor.eat("/")
+  missing_side = @cursor.error(:expected_other_side)
+  second_sign = @cursor.sign()
 
   // Without a slash the signs have to differ, or the date 2027-01-09 would be a measurement.
   if not has_slash and (second_sign is none or second_sign == first_sign) { fail missing_side }
@@ -291,7 +230,7 @@ fn Parser.lopsided(edit self, setting: Setting) -> Margin? {
 
   // A percent sign at the end covers both sides, as in +80/-20%.
   if first.is_percent and not second.is_percent and not second.number.is_zero() {
-    fail @error(:mixed_percent)
+    fail @cursor.error(:mixed_percent)
   }
 
   one = signed(first.number, first_sign)
@@ -303,7 +242,7 @@ fn Parser.lopsided(edit self, setting: Setting) -> Margin? {
 }
 
 fn Parser.is_at_zero_and_slash(self) -> Bool {
-  var ahead = copy self
+  var ahead = copy @cursor
   if not ahead.eat("0") { return false }
   ahead.scanner.skip_while(ascii_set("0.%"))
   ahead.eat("/")
@@ -316,9 +255,9 @@ fn Parser.amount(edit self, setting: Setting) -> Amount {
   }
 
   // The 5 of 1.234(5) counts the value's last digits, but the 1.2 of 12.3(1.2) means just 1.2.
-  start = @next_offset()
+  start = @cursor.next_offset()
   number = @unsigned()
-  has_point = @scanner.text_since(start).contains(".")
+  has_point = @cursor.scanner.text_since(start).contains(".")
   if not has_point {
     return Amount { number: @scaled(number, value.number.place, start), is_percent: false }
   }
@@ -334,21 +273,21 @@ fn Parser.amount(edit self, setting: Setting) -> Amount {
 // Reads the sign that makes a margin a percentage, unless it starts a listed word such as %RH, or
 // the margin's own unit in 5 %/h ± 1 %/h.
 fn Parser.percent_sign(edit self) -> Bool {
-  words = @words else return @eat("%")
-  _ = @next_offset()
+  words = @words else return @cursor.eat("%")
+  _ = @cursor.next_offset()
   var ahead = copy self
-  symbol = ahead.scanner.eat_chars_while(is_in_symbol)
+  symbol = ahead.cursor.scanner.eat_chars_while(is_in_symbol)
   starts_unit = if symbol == "%" {
     @has_value_unit and (ahead.joint() is not none or ahead.power() != 1)
   } else {
     units.look_up(symbol, words) is not none
   }
 
-  not starts_unit and @eat("%")
+  not starts_unit and @cursor.eat("%")
 }
 
 fn Parser.is_at_label(self) -> Bool {
-  var ahead = copy self
+  var ahead = copy @cursor
   if not ahead.eat("(") { return false }
   _ = ahead.next_offset()
   ahead.scanner.peek() is some(char) and unicode.is_letter(char)
@@ -356,32 +295,26 @@ fn Parser.is_at_label(self) -> Bool {
 
 fn Parser.label(edit self) -> Label? {
   if not @is_at_label() { return none }
-  _ = @eat("(")
-  start = @next_offset()
-  text: Text = unicode.trim(@scanner.eat_until(')'))
+  _ = @cursor.eat("(")
+  start = @cursor.next_offset()
+  text: Text = unicode.trim(@cursor.scanner.eat_until(')'))
   @expect_closing()
   Label.of(text) else fail ParseError { problem: :bad_label, offset: start }
 }
 
 fn Parser.value(edit self) -> Written {
-  sign = @sign()
+  sign = @cursor.sign()
   size = @unsigned_with_exponent()
   Written { ..size, number: signed(size.number, sign) }
 }
-
-type Sign = plus | minus
 
 fn signed(size: Number, sign: Sign?) -> Number {
   if sign == :minus { size.negated() } else { size }
 }
 
-fn Parser.sign(edit self) -> Sign? {
-  if @eat("+") { :plus } else if @eat_any(minus_signs) { :minus } else { none }
-}
-
 fn Parser.unsigned_with_exponent(edit self) -> Written {
   number = @unsigned()
-  start = @next_offset()
+  start = @cursor.next_offset()
   @latest_exponent = none
   exponent = @exponent() else return Written { number, exponent: 0 }
   @own_exponents.increment_capped()
@@ -392,32 +325,21 @@ fn Parser.unsigned_with_exponent(edit self) -> Written {
 // Reads e-5, × 10^-5 or × 10⁻⁵, if one comes next.
 fn Parser.exponent(edit self) -> Int? {
   if @is_at_symbol() { return none }
-  if @eat("e") or @eat("E") { return @plain_exponent() }
-  if not @eat_any(times_signs) { return none }
-  if not @eat("10") { fail @error(:expected_exponent) }
-  if @eat("^") { return @plain_exponent() }
+  if @cursor.eat("e") or @cursor.eat("E") { return @plain_exponent() }
+  if not @cursor.eat_any(times_signs) { return none }
+  if not @cursor.eat("10") { fail @cursor.error(:expected_exponent) }
+  if @cursor.eat("^") { return @plain_exponent() }
 
-  start = @next_offset()
-  is_negative = not @eat("⁺") and @eat("⁻")
-  written = @raised_digits()
+  start = @cursor.next_offset()
+  is_negative = not @cursor.eat("⁺") and @cursor.eat("⁻")
+  written = @cursor.raised_digits()
   @exponent_from(written, is_negative, start)
 }
 
-// Reads superscript digits, and returns them as plain ones.
-fn Parser.raised_digits(edit self) -> Text {
-  var written = ""
-  while @scanner.peek() is some(char) and superscript_digits.find(char) is some(digit) {
-    written.add_int(digit)
-    _ = @scanner.next()
-  }
-
-  written
-}
-
 fn Parser.plain_exponent(edit self) -> Int {
-  start = @next_offset()
-  is_negative = @sign() == :minus
-  written: Text = @scanner.eat_while(digits)
+  start = @cursor.next_offset()
+  is_negative = @cursor.sign() == :minus
+  written: Text = @cursor.plain_digits()
   @exponent_from(written, is_negative, start)
 }
 
@@ -434,9 +356,9 @@ fn Parser.exponent_from(self, written: Str, is_negative: Bool, start: Size) -> I
 
 // Reads digits that may have a decimal point, as in 12, 1.20, .5 or 12.
 fn Parser.unsigned(edit self) -> Number {
-  start = @next_offset()
-  whole = @scanner.eat_while(digits)
-  fraction = if @scanner.eat(".") { @scanner.eat_while(digits) } else { "" }
+  start = @cursor.next_offset()
+  whole = @cursor.plain_digits()
+  fraction = if @cursor.scanner.eat(".") { @cursor.plain_digits() } else { "" }
   written = whole + fraction
   if written.is_empty() { fail ParseError { problem: :expected_number, offset: start } }
 
@@ -447,14 +369,14 @@ fn Parser.unsigned(edit self) -> Number {
 // Reads a unit, if they were asked for and one comes next.
 fn Parser.unit(edit self) -> Unit? {
   words = try @words
-  start = @next_offset()
+  start = @cursor.next_offset()
   if not @is_at_symbol() { return none }
 
   var terms: List<Term> = [@term(words)]
   var has_slash = false
-  var unread = @scanner.remaining()
+  var unread = @cursor.scanner.remaining()
   while @joint() is some(joint) {
-    offset = @next_offset()
+    offset = @cursor.next_offset()
     term = @term(words)
     if joint == :space and term.base == :symbol(:minute) {
       fail ParseError { problem: :ambiguous_min, offset }
@@ -466,12 +388,12 @@ fn Parser.unit(edit self) -> Unit? {
     terms.push(if has_slash { term.inverse() } else { term })
 
     // No symbol is empty, but this shows an importer's compiler that the loop ends.
-    if @scanner.remaining() >= unread { fail @error(:unexpected_text) }
-    unread = @scanner.remaining()
+    if @cursor.scanner.remaining() >= unread { fail @cursor.error(:unexpected_text) }
+    unread = @cursor.scanner.remaining()
   }
 
-  unit = Unit.new(@scanner.text_since(start), terms)
-  @after_unit = @next_offset()
+  unit = Unit.new(@cursor.scanner.text_since(start), terms)
+  @after_unit = @cursor.next_offset()
   unit
 }
 
@@ -480,9 +402,19 @@ type Joint = dot | slash | space
 // Reads what joins a symbol to the next. If no symbol follows, it doesn't even skip spaces.
 fn Parser.joint(edit self) -> Joint? {
   var ahead = copy self
-  joint: Joint = if ahead.eat("·") { :dot } else if ahead.eat("/") { :slash } else { :space }
-  if ahead.next_offset() == @scanner.offset() or not ahead.is_at_symbol() { return none }
-  @scanner = ahead.scanner
+  joint: Joint = if ahead.cursor.eat("·") {
+    :dot
+  } else if ahead.cursor.eat("/") {
+    :slash
+  } else {
+    :space
+  }
+
+  if ahead.cursor.next_offset() == @cursor.scanner.offset() or not ahead.is_at_symbol() {
+    return none
+  }
+
+  @cursor.scanner = ahead.cursor.scanner
   joint
 }
 
@@ -490,38 +422,39 @@ fn Parser.joint(edit self) -> Joint? {
 fn Parser.is_at_symbol(self) -> Bool {
   if @words is none { return false }
   var ahead = copy self
-  _ = ahead.next_offset()
-  first = ahead.scanner.peek() else return false
+  _ = ahead.cursor.next_offset()
+  first = ahead.cursor.scanner.peek() else return false
   if first is '0'..='9' | '.' or not is_in_symbol(first) { return false }
 
   // 5eV has a unit, and 5e-3 has an exponent even if the caller lists e.
-  if ahead.eat_any(times_signs) { return not ahead.eat("10") }
-  if not ahead.eat("e") and not ahead.eat("E") { return true }
-  _ = ahead.sign()
-  ahead.scanner.eat_while(digits).is_empty()
+  if ahead.cursor.eat_any(times_signs) { return not ahead.cursor.eat("10") }
+  if not ahead.cursor.eat("e") and not ahead.cursor.eat("E") { return true }
+  _ = ahead.cursor.sign()
+  ahead.cursor.plain_digits().is_empty()
 }
 
 fn is_in_symbol(char: Char) -> Bool { not char.is_space() and not symbol_stops.has(char) }
 
 fn Parser.term(edit self, words: [Text]) -> Term {
-  unknown = @error(:unknown_unit)
-  term = units.look_up(@scanner.eat_chars_while(is_in_symbol), words) else fail unknown
+  unknown = @cursor.error(:unknown_unit)
+  term = units.look_up(@cursor.scanner.eat_chars_while(is_in_symbol), words) else fail unknown
   Term { ..term, power: @power() }
 }
 
 // Reads the ^-2 or ⁻² that may come straight after a symbol.
 fn Parser.power(edit self) -> Power {
-  bad_power = @error(:bad_power)
+  bad_power = @cursor.error(:bad_power)
   var is_negative = false, written = ""
-  if @scanner.eat("^") {
-    is_negative = not @scanner.eat("+") and minus_signs.any(sign => @scanner.eat(sign))
-    written = @scanner.eat_while(digits)
+  if @cursor.scanner.eat("^") {
+    is_negative =
+      not @cursor.scanner.eat("+") and minus_signs.any(sign => @cursor.scanner.eat(sign))
+    written = @cursor.plain_digits()
   } else {
-    is_negative = not @scanner.eat("⁺") and @scanner.eat("⁻")
-    written = @raised_digits()
+    is_negative = not @cursor.scanner.eat("⁺") and @cursor.scanner.eat("⁻")
+    written = @cursor.raised_digits()
   }
 
-  if @scanner.offset() == bad_power.offset { return 1 }
+  if @cursor.scanner.offset() == bad_power.offset { return 1 }
   size = Power.of(written.to_int() else fail bad_power) else fail bad_power
   if is_negative { -size } else { size }
 }
@@ -538,33 +471,5 @@ fn Parser.too_many_digits(self, offset: Size) -> ParseError {
 }
 
 fn Parser.expect_closing(edit self) {
-  if not @eat(")") { fail @error(:expected_closing_parenthesis) }
-}
-
-fn Parser.expect_end(edit self) {
-  if @next_offset() < @scanner.text.size { fail @error(:unexpected_text) }
-}
-
-fn Parser.error(self, problem: Problem) -> ParseError {
-  ParseError { problem, offset: @scanner.offset() }
-}
-
-// Skips spaces, including the thin and non-breaking ones of typeset text, and returns the offset.
-fn Parser.next_offset(edit self) -> Size {
-  _ = @scanner.eat_chars_while(char => char.is_space())
-  @scanner.offset()
-}
-
-// Skips spaces, then consumes `token` if it comes next.
-fn Parser.eat(edit self, token: Str) -> Bool {
-  _ = @next_offset()
-  @scanner.eat(token)
-}
-
-fn Parser.eat_any(edit self, tokens: [Text]) -> Bool {
-  for token in tokens {
-    if @eat(token) { return true }
-  }
-
-  false
+  if not @cursor.eat(")") { fail @cursor.error(:expected_closing_parenthesis) }
 }

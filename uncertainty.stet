@@ -8,6 +8,7 @@ must terminate
 
 import ./factor as factors
 import ./number
+import ./parse_error
 import ./parsing
 import ./precision as rules
 import ./reading
@@ -25,8 +26,8 @@ pub type Relation = reading.Relation
 pub type Bounds = reading.Bounds
 pub type Bound = reading.Bound
 pub type Unit = unit.Unit
-pub type ParseError = parsing.ParseError
-pub type Problem = parsing.Problem
+pub type ParseError = parse_error.ParseError
+pub type Problem = parse_error.Problem
 pub type Notation = writing.Notation
 pub type Exponent = writing.Exponent
 pub type Precision = rules.Precision

@@ -1,4 +1,5 @@
-import ./parsing { ParseError, parse_unit }
+import ./parse_error { ParseError }
+import ./parsing { parse_unit }
 
 fn read(text: Str) -> Unit { parse_unit(text, ["NTU", "FNU"]) }
 
