@@ -2,16 +2,14 @@
 
 import big { Integer, Nat }
 import unicode
-import ./cursor { Cursor, Sign, minus_signs, superscript_digits, times_signs }
+import ./cursor { Cursor, Sign, times_signs }
 import ./number { Number }
 import ./parse_error { ParseError }
 import ./reading { Label, Limit, Margin, Measurement, Reading, Relation }
-import ./unit as units { Power, Term, Unit }
+import ./unit { Unit }
+import ./unit_parsing { is_at_symbol, percent_starts_unit, read_joint, read_unit }
 
 const plus_minus_signs: List<Text> = ["±", "+/-", "+/−", "+-"]
-
-// These have a meaning of their own next to a unit, so no symbol holds one.
-const symbol_stops: List<Char> = "()±+-−–×*·⋅/^⁺⁻".char_list() + superscript_digits
 
 // A spelling comes before any that it starts with.
 const relation_signs: List<(Text, Relation)> = [
@@ -62,13 +60,6 @@ pub fn parse_number(text: Str, max_digits: u32) -> Number fails ParseError {
   number = parser.value().number
   parser.cursor.expect_end()
   number
-}
-
-pub fn parse_unit(text: Str, words: [Text]) -> Unit fails ParseError {
-  var parser = Parser { cursor: Cursor.new(text), max_digits: 0, words }
-  unit = parser.unit() else fail parser.cursor.error(:unknown_unit)
-  parser.cursor.expect_end()
-  unit
 }
 
 fn Parser.relation(edit self) -> Relation? {
@@ -134,7 +125,8 @@ fn Parser.measurement(edit self) -> Measurement {
 
 // The % of 0.5 ± 0.1 % K⁻¹ or 0.5 ± 0.1 %/K may be the margin's or the unit's.
 fn Parser.expect_no_unit_after_percent(edit self) {
-  _ = @joint()
+  if @words is none { return }
+  _ = read_joint(edit @cursor)
   offset = @cursor.next_offset()
   if @unit() is not none { fail ParseError { problem: :percent_before_unit, offset } }
 }
@@ -270,20 +262,12 @@ fn Parser.amount(edit self, setting: Setting) -> Amount {
   Amount { number, is_percent: false }
 }
 
-// Reads the sign that makes a margin a percentage, unless it starts a listed word such as %RH, or
-// the margin's own unit in 5 %/h ± 1 %/h.
+// Reads the sign that makes a margin a percentage, unless it belongs to a unit.
 fn Parser.percent_sign(edit self) -> Bool {
-  words = @words else return @cursor.eat("%")
   _ = @cursor.next_offset()
-  var ahead = copy self
-  symbol = ahead.cursor.scanner.eat_chars_while(is_in_symbol)
-  starts_unit = if symbol == "%" {
-    @has_value_unit and (ahead.joint() is not none or ahead.power() != 1)
-  } else {
-    units.look_up(symbol, words) is not none
-  }
-
-  not starts_unit and @cursor.eat("%")
+  if @cursor.scanner.peek() != '%' { return false }
+  if @words is some(words) and percent_starts_unit(@cursor, words, @has_value_unit) { return false }
+  @cursor.eat("%")
 }
 
 fn Parser.is_at_label(self) -> Bool {
@@ -324,7 +308,7 @@ fn Parser.unsigned_with_exponent(edit self) -> Written {
 
 // Reads e-5, × 10^-5 or × 10⁻⁵, if one comes next.
 fn Parser.exponent(edit self) -> Int? {
-  if @is_at_symbol() { return none }
+  if @words is not none and is_at_symbol(@cursor) { return none }
   if @cursor.eat("e") or @cursor.eat("E") { return @plain_exponent() }
   if not @cursor.eat_any(times_signs) { return none }
   if not @cursor.eat("10") { fail @cursor.error(:expected_exponent) }
@@ -368,95 +352,9 @@ fn Parser.unsigned(edit self) -> Number {
 
 // Reads a unit, if they were asked for and one comes next.
 fn Parser.unit(edit self) -> Unit? {
-  words = try @words
-  start = @cursor.next_offset()
-  if not @is_at_symbol() { return none }
-
-  var terms: List<Term> = [@term(words)]
-  var has_slash = false
-  var unread = @cursor.scanner.remaining()
-  while @joint() is some(joint) {
-    offset = @cursor.next_offset()
-    term = @term(words)
-    if joint == :space and term.base == :symbol(:minute) {
-      fail ParseError { problem: :ambiguous_min, offset }
-    }
-
-    // Some take the K of W/m·K to be above the line, and others below it.
-    if has_slash { fail ParseError { problem: :ambiguous_slash, offset } }
-    has_slash = joint == :slash
-    terms.push(if has_slash { term.inverse() } else { term })
-
-    // No symbol is empty, but this shows an importer's compiler that the loop ends.
-    if @cursor.scanner.remaining() >= unread { fail @cursor.error(:unexpected_text) }
-    unread = @cursor.scanner.remaining()
-  }
-
-  unit = Unit.new(@cursor.scanner.text_since(start), terms)
+  unit = try read_unit(edit @cursor, try @words)
   @after_unit = @cursor.next_offset()
   unit
-}
-
-type Joint = dot | slash | space
-
-// Reads what joins a symbol to the next. If no symbol follows, it doesn't even skip spaces.
-fn Parser.joint(edit self) -> Joint? {
-  var ahead = copy self
-  joint: Joint = if ahead.cursor.eat("·") {
-    :dot
-  } else if ahead.cursor.eat("/") {
-    :slash
-  } else {
-    :space
-  }
-
-  if ahead.cursor.next_offset() == @cursor.scanner.offset() or not ahead.is_at_symbol() {
-    return none
-  }
-
-  @cursor.scanner = ahead.cursor.scanner
-  joint
-}
-
-// Returns true if what comes next could only be a symbol, whether or not it's a known one.
-fn Parser.is_at_symbol(self) -> Bool {
-  if @words is none { return false }
-  var ahead = copy self
-  _ = ahead.cursor.next_offset()
-  first = ahead.cursor.scanner.peek() else return false
-  if first is '0'..='9' | '.' or not is_in_symbol(first) { return false }
-
-  // 5eV has a unit, and 5e-3 has an exponent even if the caller lists e.
-  if ahead.cursor.eat_any(times_signs) { return not ahead.cursor.eat("10") }
-  if not ahead.cursor.eat("e") and not ahead.cursor.eat("E") { return true }
-  _ = ahead.cursor.sign()
-  ahead.cursor.plain_digits().is_empty()
-}
-
-fn is_in_symbol(char: Char) -> Bool { not char.is_space() and not symbol_stops.has(char) }
-
-fn Parser.term(edit self, words: [Text]) -> Term {
-  unknown = @cursor.error(:unknown_unit)
-  term = units.look_up(@cursor.scanner.eat_chars_while(is_in_symbol), words) else fail unknown
-  Term { ..term, power: @power() }
-}
-
-// Reads the ^-2 or ⁻² that may come straight after a symbol.
-fn Parser.power(edit self) -> Power {
-  bad_power = @cursor.error(:bad_power)
-  var is_negative = false, written = ""
-  if @cursor.scanner.eat("^") {
-    is_negative =
-      not @cursor.scanner.eat("+") and minus_signs.any(sign => @cursor.scanner.eat(sign))
-    written = @cursor.plain_digits()
-  } else {
-    is_negative = not @cursor.scanner.eat("⁺") and @cursor.scanner.eat("⁻")
-    written = @cursor.raised_digits()
-  }
-
-  if @cursor.scanner.offset() == bad_power.offset { return 1 }
-  size = Power.of(written.to_int() else fail bad_power) else fail bad_power
-  if is_negative { -size } else { size }
 }
 
 // Returns `number` times 10^exponent, unless that needs too many digits.

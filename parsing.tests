@@ -1,3 +1,4 @@
+import ./cursor { minus_signs, superscript_digits }
 import ./helpers { decimal }
 
 fn read(text: Str) -> Reading { parse(text, 5_000) }
@@ -228,6 +229,7 @@ test "a lopsided percentage needs its sign only at the end" {
   expect bounds(each("100 +80%/-20%", "100 +80/-20%")) == "[80, 180]"
   expect bounds(each("100 +5%/0", "100 0%/+5%")) == "[100, 105]"
   expect read("100 +80%/-20") fails ParseError { problem: :mixed_percent, .. }
+  expect read("100 +80%/-20 (a)") fails ParseError { problem: :mixed_percent, offset: 13 }
 }
 
 test "only a zero may go without its sign" {

@@ -14,6 +14,7 @@ import ./precision as rules
 import ./reading
 import ./rewriting
 import ./unit
+import ./unit_parsing
 import ./writing
 
 pub type Number = number.Number
@@ -75,7 +76,7 @@ pub fn parse_number(text: Str, max_digits: u32 = default_max_digits) -> Number f
 pub fn parse_unit(text: Str, words: [Text] = []) -> Unit fails ParseError {
   claim never panics
 
-  parsing.parse_unit(text, words)
+  unit_parsing.parse_unit(text, words)
 }
 
 // Writes a reading in a notation, with no more digits than `precision` allows. `rounding` is for
