@@ -1,8 +1,10 @@
-// Reads the notations that README.md lists.
+// Reads the notations that README.md lists. What has been read of a measurement is kept in a Draft,
+// whose methods say what may come next.
 
 import big { Integer, Nat }
 import unicode
 import ./cursor { Cursor, Sign, times_signs }
+import ./draft { Draft, OwnExponent, Setting, WrittenMargin, WrittenNumber }
 import ./number { Number }
 import ./parse_error { ParseError }
 import ./reading { Label, Limit, Margin, Measurement, Reading, Relation }
@@ -28,20 +30,6 @@ type Parser {
   max_digits: u32,
   // The caller's own symbols, or none if units aren't to be read.
   words: [Text]? = none,
-  // Whether a margin has been written outside parentheses.
-  has_open_margin: Bool = false,
-  // How many numbers have had an exponent of their own.
-  own_exponents: Size = 0,
-  // Where the exponent of the latest number starts, if it has one.
-  latest_exponent: Size? = none,
-  // Whether a unit came straight after the value.
-  has_value_unit: Bool = false,
-  // Whether that unit holds a percent sign.
-  has_percent_unit: Bool = false,
-  // Whether margins end in a unit too. The first that isn't a percentage decides.
-  has_margin_units: Bool? = none,
-  // Where the text after the latest unit starts.
-  after_unit: Size? = none,
 }
 
 pub fn parse(text: Str, max_digits: u32, words: [Text]? = none) -> Reading fails ParseError {
@@ -71,59 +59,64 @@ fn Parser.relation(edit self) -> Relation? {
 }
 
 fn Parser.limit(edit self, relation: Relation) -> Limit {
-  threshold = @value()
+  draft = Draft { value: @value() }
   unit = @unit()
-  start = @cursor.next_offset()
-  if @margin(threshold) is not none { fail ParseError { problem: :margin_on_limit, offset: start } }
-  Limit { relation, threshold: threshold.number, unit }
+  offset = @cursor.next_offset()
+  if @margin(draft) is not none { fail ParseError { problem: :margin_on_limit, offset } }
+  Limit { relation, threshold: draft.value.number, unit }
 }
 
 fn Parser.measurement(edit self) -> Measurement {
-  is_grouped = @cursor.eat("(")
-  value = @value()
-  value_unit = @unit()
-  @has_value_unit = value_unit is not none
-  @has_percent_unit = value_unit?.has_percent_sign() else false
-  var margins = List<Margin>()
-  var final_exponent: Size? = none
-  var unread = @cursor.scanner.remaining()
-  while @margin(value) is some(written) {
-    margin = if value_unit is some(unit) { @in_value_unit(written, unit) } else { written }
-    margins.push(Margin { ..margin, label: @label() })
+  var draft = Draft { is_grouped: @cursor.eat("("), value: @value(), value_unit: @unit() }
+  @add_margins(edit draft)
+  @end_margins(draft)
 
-    // No percentage takes a shared exponent, so one that only percentages follow is still final.
-    if @has_open_margin and (@latest_exponent is not none or not margin.is_percent) {
-      final_exponent = @latest_exponent
+  allows_shared_exponent = draft.allows_shared_exponent()
+  var measurement = draft.into_measurement()
+  if allows_shared_exponent { @apply_shared_exponent(edit measurement) }
+  if measurement.unit is none { measurement.unit = @unit() }
+  measurement
+}
+
+// Reads each margin, with its own unit and its label.
+fn Parser.add_margins(edit self, edit draft: Draft) {
+  // A data sheet's 45 %RH ± 2% means 43 to 47, and not 2% of 45. The unit is searched here, and not
+  // at each margin, since a long unit with many margins would then take quadratic time.
+  refuses_percentages = draft.value_unit?.has_percent_sign() else false
+
+  var unread = @cursor.scanner.remaining()
+  loop {
+    var written = @margin(draft) else break
+    if written.margin.is_percent {
+      if refuses_percentages { fail @cursor.error(:ambiguous_percent) }
+    } else {
+      @apply_own_unit(edit written, draft)
     }
+
+    written.margin.label = @label()
+    draft.margins.push(written)
 
     // Every margin has a digit, but this shows an importer's compiler that the loop ends.
     if @cursor.scanner.remaining() >= unread { fail @cursor.error(:unexpected_text) }
     unread = @cursor.scanner.remaining()
   }
-
-  // Some tools share the exponent of 12.3 ± 0.4e3 with the value, and others don't.
-  if @own_exponents == 1 and final_exponent is some(offset) {
-    fail ParseError { problem: :ambiguous_exponent, offset }
-  }
-
-  if is_grouped {
-    // In accounts, (1.23) is a negative number.
-    if margins.is_empty() { fail @cursor.error(:expected_margin) }
-    @expect_closing()
-  } else if value_unit is none
-      and margins.last() is some(last)
-      and last.is_percent
-      and last.label is none {
-    @expect_no_unit_after_percent()
-  }
-
-  unscaled = Measurement { value: value.number, margins }
-  var measurement = if @own_exponents > 0 { unscaled } else { @with_shared_exponent(unscaled) }
-  measurement.unit = value_unit else @unit()
-  measurement
 }
 
-// The % of 0.5 ± 0.1 % K⁻¹ or 0.5 ± 0.1 %/K may be the margin's or the unit's.
+// Refuses margins whose ending has two meanings, and closes any parenthesis around them.
+fn Parser.end_margins(edit self, draft: Draft) {
+  if draft.exponent_that_may_be_shared() is some(exponent) {
+    fail ParseError { problem: :ambiguous_exponent, offset: exponent.offset }
+  }
+
+  if draft.is_percent_sign_unsettled() { @expect_no_unit_after_percent() }
+  if draft.is_grouped {
+    // In accounts, (1.23) is a negative number.
+    if draft.margins.is_empty() { fail @cursor.error(:expected_margin) }
+    @expect_closing()
+  }
+}
+
+// The unit may be joined to the sign, as in 0.5 ± 0.1 %/K.
 fn Parser.expect_no_unit_after_percent(edit self) {
   if @words is none { return }
   _ = read_joint(edit @cursor)
@@ -131,39 +124,31 @@ fn Parser.expect_no_unit_after_percent(edit self) {
   if @unit() is not none { fail ParseError { problem: :percent_before_unit, offset } }
 }
 
-// Reads the unit that a margin may end in, and converts the margin to the value's.
-fn Parser.in_value_unit(edit self, margin: Margin, value_unit: Unit) -> Margin {
-  if margin.is_percent {
-    // A data sheet's 45 %RH ± 2% means 43 to 47, and not 2% of 45.
-    if @has_percent_unit { fail @cursor.error(:ambiguous_percent) }
-    return margin
-  }
+// After a value with a unit, reads the one that a plain margin may end in, and converts the margin.
+fn Parser.apply_own_unit(edit self, edit written: WrittenMargin, draft: Draft) {
+  value_unit = draft.value_unit else return
 
   // Digits in parentheses count the value's own, so they can't be in another unit.
   start = @cursor.next_offset()
-  own_unit = if @has_open_margin { @unit() } else { none }
-  has_unit = own_unit is not none
-  if @has_margin_units is some(expected) and has_unit != expected {
+  own_unit = if written.setting == :in_the_open { @unit() } else { none }
+  written.has_own_unit = own_unit is not none
+  if not draft.allows_plain_margin(written.has_own_unit) {
     fail ParseError { problem: :mixed_units, offset: start }
   }
 
-  @has_margin_units = has_unit
-  unit = own_unit else return margin
+  unit = own_unit else return
   exponent = unit.prefix_exponent_to(value_unit)
     else fail ParseError { problem: :different_margin_unit, offset: start }
 
-  @scaled_margin(margin, exponent, start)
+  written.margin = @scaled_margin(written.margin, exponent, start)
 }
 
 // Reads the exponent that may follow a whole measurement, and applies it to all but percentages.
-fn Parser.with_shared_exponent(edit self, measurement: Measurement) -> Measurement {
+fn Parser.apply_shared_exponent(edit self, edit measurement: Measurement) {
   start = @cursor.next_offset()
-
-  // In 5 mm ± 1 mm × 10³, it might belong to the last number alone.
-  if @after_unit == start { return measurement }
-  exponent = @exponent() else return measurement
-  margins = measurement.margins.map(margin => @scaled_margin(margin, exponent, start))
-  Measurement { value: @scaled(measurement.value, exponent, start), margins }
+  exponent = @exponent() else return
+  measurement.value = @scaled(measurement.value, exponent, start)
+  for edit margin in measurement.margins { margin = @scaled_margin(margin, exponent, start) }
 }
 
 fn Parser.scaled_margin(self, margin: Margin, exponent: Int, start: Size) -> Margin {
@@ -172,44 +157,31 @@ fn Parser.scaled_margin(self, margin: Margin, exponent: Int, start: Size) -> Mar
   Margin { ..margin, lower, upper: @scaled(margin.upper, exponent, start) }
 }
 
-// A number, and the exponent that it was written with and already includes.
-type Written { number: Number, exponent: Int }
-
-// Where a margin's numbers stand, which decides what they mean.
-type Setting = in_the_open | in_parentheses(Written)
-
 // One number of a margin.
-type Amount { number: Number, is_percent: Bool }
+type Amount { number: Number, exponent: OwnExponent? = none, is_percent: Bool = false }
 
-fn Parser.margin(edit self, value: Written) -> Margin? {
-  if @cursor.eat_any(plus_minus_signs) {
-    @has_open_margin = true
-    return @symmetric(:in_the_open)
-  }
+fn Parser.margin(edit self, draft: Draft) -> WrittenMargin? {
+  if @cursor.eat_any(plus_minus_signs) { return @symmetric(:in_the_open, draft) }
+  if @lopsided(:in_the_open, draft) is some(written) { return written }
 
-  if @lopsided(:in_the_open) is some(margin) {
-    @has_open_margin = true
-    return margin
-  }
-
-  // In 12.3 ± 0.4 (5), the 5 is more likely a count of samples than a second margin.
-  if @has_open_margin or @is_at_label() or not @cursor.eat("(") { return none }
-  setting = Setting.in_parentheses(value)
-  margin = @lopsided(setting) else @symmetric(setting)
+  if not draft.allows_margin_in_parentheses() or @is_at_label() { return none }
+  if not @cursor.eat("(") { return none }
+  written = @lopsided(:in_parentheses, draft) else @symmetric(:in_parentheses, draft)
   @expect_closing()
-  margin
+  written
 }
 
-fn Parser.symmetric(edit self, setting: Setting) -> Margin {
-  amount = @amount(setting)
-  Margin.symmetric(amount.number, amount.is_percent)
+fn Parser.symmetric(edit self, setting: Setting, draft: Draft) -> WrittenMargin {
+  amount = @amount(setting, draft)
+  margin = Margin.symmetric(amount.number, amount.is_percent)
+  WrittenMargin { margin, setting, last_exponent: amount.exponent }
 }
 
 // Reads two signed sides, in either order. Beside a slash, a zero needs no sign.
-fn Parser.lopsided(edit self, setting: Setting) -> Margin? {
+fn Parser.lopsided(edit self, setting: Setting, draft: Draft) -> WrittenMargin? {
   first_sign = @cursor.sign()
   if first_sign is none and not @is_at_zero_and_slash() { return none }
-  first = @amount(setting)
+  first = @amount(setting, draft)
 
   has_slash = @cursor.eat("/")
   missing_side = @cursor.error(:expected_other_side)
@@ -217,7 +189,7 @@ fn Parser.lopsided(edit self, setting: Setting) -> Margin? {
 
   // Without a slash the signs have to differ, or the date 2027-01-09 would be a measurement.
   if not has_slash and (second_sign is none or second_sign == first_sign) { fail missing_side }
-  second = @amount(setting)
+  second = @amount(setting, draft)
   if second_sign is none and not second.number.is_zero() { fail missing_side }
 
   // A percent sign at the end covers both sides, as in +80/-20%.
@@ -230,7 +202,8 @@ fn Parser.lopsided(edit self, setting: Setting) -> Margin? {
   (lower, upper) = if other.compare(one) <= 0 { (other, one) } else { (one, other) }
 
   // allow(slow-guard): it's one more comparison of two numbers that max_digits limits.
-  Margin { lower, upper, is_percent: first.is_percent or second.is_percent }
+  margin = Margin { lower, upper, is_percent: first.is_percent or second.is_percent }
+  WrittenMargin { margin, setting, first_exponent: first.exponent, last_exponent: second.exponent }
 }
 
 fn Parser.is_at_zero_and_slash(self) -> Bool {
@@ -240,33 +213,32 @@ fn Parser.is_at_zero_and_slash(self) -> Bool {
   ahead.eat("/")
 }
 
-fn Parser.amount(edit self, setting: Setting) -> Amount {
-  :in_parentheses(value) = setting else {
-    number = @unsigned_with_exponent().number
-    return Amount { number, is_percent: @percent_sign() }
-  }
+fn Parser.amount(edit self, setting: Setting, draft: Draft) -> Amount {
+  if setting == :in_parentheses { return Amount { number: @number_in_parentheses(draft) } }
+  WrittenNumber { number, exponent } = @unsigned_with_exponent()
+  Amount { number, exponent, is_percent: @percent_sign(draft) }
+}
 
-  // The 5 of 1.234(5) counts the value's last digits, but the 1.2 of 12.3(1.2) means just 1.2.
+// The 5 of 1.234(5) counts the value's last digits, but the 1.2 of 12.3(1.2) means just 1.2.
+fn Parser.number_in_parentheses(edit self, draft: Draft) -> Number {
   start = @cursor.next_offset()
   number = @unsigned()
   has_point = @cursor.scanner.text_since(start).contains(".")
-  if not has_point {
-    return Amount { number: @scaled(number, value.number.place, start), is_percent: false }
+  if not has_point { return @scaled(number, draft.value.number.place, start) }
+
+  if draft.exponent_that_may_cover_parentheses() is some(exponent) {
+    fail ParseError { problem: :ambiguous_exponent, offset: exponent.offset }
   }
 
-  // 1.23e-2 (0.0004) and 1.23e-2(0.04) are both written for the same measurement.
-  if value.exponent != 0 and @latest_exponent is some(offset) {
-    fail ParseError { problem: :ambiguous_exponent, offset }
-  }
-
-  Amount { number, is_percent: false }
+  number
 }
 
 // Reads the sign that makes a margin a percentage, unless it belongs to a unit.
-fn Parser.percent_sign(edit self) -> Bool {
+fn Parser.percent_sign(edit self, draft: Draft) -> Bool {
   _ = @cursor.next_offset()
   if @cursor.scanner.peek() != '%' { return false }
-  if @words is some(words) and percent_starts_unit(@cursor, words, @has_value_unit) { return false }
+  value_has_unit = draft.value_unit is not none
+  if @words is some(words) and percent_starts_unit(@cursor, words, value_has_unit) { return false }
   @cursor.eat("%")
 }
 
@@ -286,24 +258,21 @@ fn Parser.label(edit self) -> Label? {
   Label.of(text) else fail ParseError { problem: :bad_label, offset: start }
 }
 
-fn Parser.value(edit self) -> Written {
+fn Parser.value(edit self) -> WrittenNumber {
   sign = @cursor.sign()
   size = @unsigned_with_exponent()
-  Written { ..size, number: signed(size.number, sign) }
+  WrittenNumber { ..size, number: signed(size.number, sign) }
 }
 
 fn signed(size: Number, sign: Sign?) -> Number {
   if sign == :minus { size.negated() } else { size }
 }
 
-fn Parser.unsigned_with_exponent(edit self) -> Written {
+fn Parser.unsigned_with_exponent(edit self) -> WrittenNumber {
   number = @unsigned()
-  start = @cursor.next_offset()
-  @latest_exponent = none
-  exponent = @exponent() else return Written { number, exponent: 0 }
-  @own_exponents.increment_capped()
-  @latest_exponent = start
-  Written { number: @scaled(number, exponent, start), exponent }
+  offset = @cursor.next_offset()
+  power = @exponent() else return WrittenNumber { number }
+  WrittenNumber { number: @scaled(number, power, offset), exponent: OwnExponent { power, offset } }
 }
 
 // Reads e-5, × 10^-5 or × 10⁻⁵, if one comes next.
@@ -351,11 +320,7 @@ fn Parser.unsigned(edit self) -> Number {
 }
 
 // Reads a unit, if they were asked for and one comes next.
-fn Parser.unit(edit self) -> Unit? {
-  unit = try read_unit(edit @cursor, try @words)
-  @after_unit = @cursor.next_offset()
-  unit
-}
+fn Parser.unit(edit self) -> Unit? { read_unit(edit @cursor, try @words) }
 
 // Returns `number` times 10^exponent, unless that needs too many digits.
 fn Parser.scaled(self, number: Number, exponent: Int, start: Size) -> Number {
