@@ -5,9 +5,10 @@ import big { Integer, Nat }
 import unicode
 import ./cursor { Cursor, Sign, times_signs }
 import ./draft { Draft, OwnExponent, Setting, WrittenMargin, WrittenNumber }
+import ./label { Label }
 import ./number { Number }
 import ./parse_error { ParseError }
-import ./reading { Label, Limit, Margin, Measurement, Reading, Relation }
+import ./reading { Limit, Margin, Measurement, Reading, Relation }
 import ./unit { Unit }
 import ./unit_parsing { is_at_symbol, percent_starts_unit, read_joint, read_unit }
 

@@ -1,8 +1,8 @@
 // What a reading says, whichever notation it was written in.
 
 import big { Integer }
-import unicode
 import ./factor { Factor, Shift }
+import ./label { Label }
 import ./number { Number, Position, exact_share, moving_multiplies, shares_keep_order }
 import ./unit { Unit, shift_keeps_temperature }
 import ./writing
@@ -23,9 +23,6 @@ pub data Measurement { value: Number, margins: List<Margin> = [], unit: Unit? = 
 // percentages of the value's magnitude.
 pub data Margin { lower: Number, upper: Number, is_percent: Bool = false, label: Label? = none }
   where lower.compare(upper) <= 0
-
-// A margin's name, such as "stat". It's written in parentheses, so it mustn't look like digits.
-pub type Label = Text where is_label(it)
 
 // Says only that the value is on one side of `threshold`.
 pub data Limit { relation: Relation, threshold: Number, unit: Unit? = none }
@@ -55,83 +52,6 @@ internal fn Span.times(take self, count: Integer) -> Span {
   if count.to_int() == 1 { return self }
   Span { lower: @lower.times(count), upper: @upper.times(count) }
 }
-
-internal fn is_label(text: Str) -> Bool {
-  chars = text.char_list()
-  [first, ..] = chars else return false
-
-  unicode.is_letter(first)
-    and not looks_like_exponent(text)
-    and text == unicode.trim(text)
-    and not chars.any(char => char is '(' | ')' or char.is_unsafe_to_print())
-}
-
-// Taking (x10^3), (e-3 m) or (in units of 10⁻³) for a label would lose a factor of 1,000.
-fn looks_like_exponent(text: Str) -> Bool {
-  var visible = ""
-  for char in text.chars {
-    if not char.is_space() and not unicode.is_default_ignorable(char) { visible.push_char(char) }
-  }
-
-  // NFKC makes superscripts, and wide and italic forms, into plain characters.
-  starts_like_factor(visible)
-    or has_power_of_ten(visible)
-    or starts_like_exponent(unicode.nfkc(visible).char_list())
-}
-
-// Looks for x or e and then a digit, as in x1,000 or E-3. The digit is found before NFKC, or χ²
-// would count.
-fn starts_like_factor(text: Str) -> Bool {
-  (start, rest) = unicode.split_prefix_where(text, char => not char.is_digit())
-  chars = unicode.nfkc(start).char_list()
-  [letter, ..] = chars else return false
-  if rest.is_empty() or not (is_x(letter) or is_e(letter)) { return false }
-
-  match chars[1..] {
-    [] | ['.'] => true
-    [sign] | [sign, '.'] | ['.', sign] => is_sign(sign)
-    _ => false
-  }
-}
-
-fn has_power_of_ten(text: Str) -> Bool {
-  text.split_text("10")[1..].any(rest => {
-    rest.decode_char(0) is some((char, _))
-      and char is '^' | '⁺' | '⁻' | '⁰' | '¹' | '²' | '³' | '⁴'..='⁹'
-  })
-}
-
-// Finds the powers whose digits aren't plain or don't come first, such as x¹⁰, e⁻³ and e^3.
-fn starts_like_exponent(chars: [Char]) -> Bool {
-  match chars {
-    [letter, ..] if is_x(letter) => match chars[1..] {
-      ['1', '0', ..] | ['0', '.', ..] => true
-      ['1', 'e' | 'E', next, ..] => is_part_of_power(next)
-      _ => false
-    }
-    [letter, next, ..] if is_e(letter) => {
-      end = chars[1..].find_where(char => not is_part_of_power(char))
-      power = if end is some(size) { chars[1..].first_items(size) } else { chars[1..] }
-
-      // Words may follow a power that has no sign, as in the label E² term.
-      power.any(char => char.is_digit()) and (end is none or not next.is_digit())
-    }
-    _ => false
-  }
-}
-
-// The escapes are the Cyrillic and Greek letters that are typed for x and e.
-fn is_x(char: Char) -> Bool {
-  char is 'x' | 'X' | '\u{445}' | '\u{425}' | '\u{3c7}' | '\u{3a7}'
-}
-
-fn is_e(char: Char) -> Bool { char is 'e' | 'E' | '\u{435}' | '\u{415}' | '\u{395}' }
-
-fn is_sign(char: Char) -> Bool {
-  char is '+' | '−' or unicode.category(char) == :dash_punctuation
-}
-
-fn is_part_of_power(char: Char) -> Bool { char is '0'..='9' | '^' or is_sign(char) }
 
 // Returns the margin ± `size`. The sign of `size` is ignored.
 pub fn Margin.symmetric(

@@ -39,11 +39,6 @@ test "a limit has one bound and no value" {
   expect reading.bounds().has(decimal(-1, 0)) == (relation is :below | :at_most)
 }
 
-test "a label starts with a letter, and fits between parentheses on one line" {
-  expect is_label(each("stat", "syst.", "beam energy", "λ", "k=2"))
-  expect not is_label(each("", "2", "+1", " a", "a ", "a)b", "a(b", "a\nb", "x10^3"))
-}
-
 test "a symmetric margin ignores the sign of its size" {
   expect Margin.symmetric(decimal(each(4, -4), -1))
     == Margin { lower: decimal(-4, -1), upper: decimal(4, -1) }

@@ -7,6 +7,7 @@ must only panic explicitly
 must terminate
 
 import ./factor as factors
+import ./label
 import ./number
 import ./parse_error
 import ./parsing
@@ -21,7 +22,7 @@ pub type Number = number.Number
 pub type Reading = reading.Reading
 pub type Measurement = reading.Measurement
 pub type Margin = reading.Margin
-pub type Label = reading.Label
+pub type Label = label.Label
 pub type Limit = reading.Limit
 pub type Relation = reading.Relation
 pub type Bounds = reading.Bounds
