@@ -1,6 +1,7 @@
 // Fits a reading to a notation, a precision and a unit, without ever narrowing its bounds.
 
 import ./factor { Ratio }
+import ./loss { keeps_measurement, keeps_measurement_spec, keeps_number, keeps_number_spec }
 import ./number { Number, exact_share, shares_keep_order, shares_keep_strict_order }
 import ./precision { Precision }
 import ./reading {
@@ -54,21 +55,11 @@ data Center { value: Number, last_place: Int? }
 pub spec fn Format.is_faithful(self, original: Reading, rewritten: Rewritten) -> Bool {
   match (original, rewritten.reading) {
     (:measured(before), :measured(after)) => after.covers(before, @ratio.times(), @ratio.over())
-      and rewritten.is_rounded != is_lossless(before, after, @ratio)
+      and rewritten.is_rounded != keeps_measurement_spec(before, after, @ratio)
     (:limit(before), :limit(after)) => after.covers(before, @ratio.times(), @ratio.over())
-      and rewritten.is_rounded != is_kept(before.threshold, after.threshold, @ratio)
+      and rewritten.is_rounded != keeps_number_spec(before.threshold, after.threshold, @ratio)
     _ => false
   }
-}
-
-pub spec fn is_lossless(before: Measurement, after: Measurement, ratio: Ratio) -> Bool {
-  if ratio.is_one() { return after.says_the_same_as(before) }
-  after.is_exact_conversion_of(before, ratio.times(), ratio.over())
-}
-
-pub spec fn is_kept(before: Number, after: Number, ratio: Ratio) -> Bool {
-  if ratio.is_one() { return after == before }
-  after.is_exact_conversion_of(before, ratio.times(), ratio.over())
 }
 
 // Whether the value or the threshold was rounded as this format says.
@@ -104,11 +95,11 @@ internal fn rewrite(original: Reading, format: Format) -> Rewritten {
   (reading, is_rounded): (Reading, Bool) = match original {
     :measured(measurement) => {
       fitted = format.fit_measurement(measurement)
-      (:measured(fitted), has_lost_precision(measurement, fitted, format.ratio))
+      (:measured(fitted), not keeps_measurement(measurement, fitted, format.ratio))
     }
     :limit(limit) => {
       fitted = format.fit_limit(limit)
-      (:limit(fitted), has_changed(limit.threshold, fitted.threshold, format.ratio))
+      (:limit(fitted), not keeps_number(limit.threshold, fitted.threshold, format.ratio))
     }
   }
 
@@ -423,54 +414,4 @@ fn to_percent(offset: Number, value: Number, digits: Size, fewest_inexact: Size)
 
   proof shares_keep_order(percent, shortened, value)
   shortened
-}
-
-fn has_lost_precision(before: Measurement, after: Measurement, ratio: Ratio) -> Bool {
-  require before.margins.size <= after.margins.size
-  claim result != is_lossless(before, after, ratio)
-
-  old_span = before.span()
-  new_span = after.span()
-  if has_changed(before.value, after.value, ratio) { return true }
-  if not ratio.is_exact(old_span.lower, new_span.lower) { return true }
-  if not ratio.is_exact(old_span.upper, new_span.upper) { return true }
-
-  // ± 0.5 has the same bounds as ± 0.50, but says less.
-  for at, margin in before.margins {
-    invariant every done in 0..at {
-      has_its_digits(before.margins[done], after.margins[done], ratio)
-    }
-
-    if has_lost_digits(margin, after.margins[at], ratio) { return true }
-  }
-
-  false
-}
-
-// Returns true if a value or a threshold has moved, or lost a digit.
-fn has_changed(before: Number, after: Number, ratio: Ratio) -> Bool {
-  if ratio.is_one() { return after != before }
-  not ratio.is_exact(before, after) or after.significant_digits() < before.significant_digits()
-}
-
-spec fn has_its_digits(before: Margin, after: Margin, ratio: Ratio) -> Bool {
-  if ratio.is_one() { after.keeps_digits_of(before) } else { after.keeps_digit_count_of(before) }
-}
-
-fn has_lost_digits(before: Margin, after: Margin, ratio: Ratio) -> Bool {
-  claim result != has_its_digits(before, after, ratio)
-
-  is_converted = after.is_percent != before.is_percent or not ratio.is_one()
-  is_shorter(after.lower, before.lower, is_converted)
-    or is_shorter(after.upper, before.upper, is_converted)
-}
-
-// Places can't be compared across a ratio, or between a percentage and a plain margin, but digits
-// can.
-fn is_shorter(side: Number, original: Number, is_converted: Bool) -> Bool {
-  if is_converted {
-    0 < side.significant_digits() < original.significant_digits()
-  } else {
-    side.place > original.place
-  }
 }
