@@ -6,6 +6,7 @@ pub module
 must only panic explicitly
 must terminate
 
+import ./converting
 import ./factor as factors
 import ./label
 import ./number
@@ -14,6 +15,7 @@ import ./parsing
 import ./precision as rules
 import ./reading
 import ./rewriting
+import ./scaling { Scaling }
 import ./unit
 import ./unit_parsing
 import ./writing
@@ -36,7 +38,7 @@ pub type Precision = rules.Precision
 pub type Digits = rules.Digits
 pub type Rewritten = rewriting.Rewritten
 pub type PercentOfZero = rewriting.PercentOfZero
-pub type ConversionError = rewriting.ConversionError
+pub type ConversionError = factors.ConversionError
 
 // These only appear in claims.
 pub type Factor = factors.Factor
@@ -93,6 +95,7 @@ pub fn rewrite(
   target: Unit? = none,
 ) -> Rewritten fails PercentOfZero | ConversionError {
   spec is_unconverted = succeeds and target is none
+  spec asked = rewriting.Format { notation, precision, rounding, exponent }
 
   claim never panics except [number.to_place, "deep recursion"]
   claim if fails and target is none { notation == :percent }
@@ -186,11 +189,11 @@ pub fn rewrite(
       and original.unit() is some(from)
       and from.factor_to(to) is some(factor) {
     moved = original.with_point_moved(factor.exponent, to)
-    rest = rewriting.Format { notation, precision, rounding, exponent, ratio: factor.ratio }
+    rest = Scaling.of(factor.ratio)
     if succeeds {
-      rest.is_faithful(moved, result) and rest.is_followed(moved, result.reading)
+      rewriting.is_faithful(moved, result, rest) and asked.is_followed(moved, result.reading, rest)
     } else {
-      not rest.always_fits()
+      not asked.always_fits(rest)
     }
   }
 
@@ -199,9 +202,9 @@ pub fn rewrite(
       and original.unit() is some(from)
       and from.shift_to(to) is some(shift) {
     shifted = original.with_point_moved(shift.exponent, to).with_offset(shift.offset)
-    rest = rewriting.Format { notation, precision, rounding, exponent }
     if succeeds {
-      rest.is_faithful(shifted, result) and rest.is_followed(shifted, result.reading)
+      rewriting.is_faithful(shifted, result, :unscaled)
+        and asked.is_followed(shifted, result.reading, :unscaled)
     } else {
       notation == :percent
     }
@@ -218,7 +221,7 @@ pub fn rewrite(
 
   format = rewriting.Format { notation, precision, rounding, exponent }
   match target {
-    some(new_unit) => rewriting.convert(original, new_unit, format)
-    none => rewriting.rewrite(original, format)
+    some(new_unit) => converting.convert(original, new_unit, format)
+    none => rewriting.rewrite(original, format, :unscaled)
   }
 }
