@@ -56,19 +56,15 @@ pub spec fn Precision.ends_as_asked(self, before: Number, after: Number) -> Bool
   }
 }
 
-// Rounds a number that stands alone.
-internal fn Precision.round(self, number: Number, rounding: Round) -> Number {
-  claim result.is_rounding_of(number, rounding, 1, 1) and @ends_as_asked(number, result)
-  claim if rounding == :ceiling { result.exact() >= number.exact() }
-  claim if rounding == :floor { result.exact() <= number.exact() }
-
-  place = @last_place(number) else return number
-  rounded = number.rounded(place, rounding)
-  if @is_too_fine(place, rounded) { number.rounded(place + 1, rounding) } else { rounded }
-}
-
-// Returns true if rounding at `place` left `counted` with more digits than the rule allows. That
-// happens after a carry, as when 9.96 at two digits becomes 10.0.
-internal fn Precision.is_too_fine(self, place: Int, counted: Number) -> Bool {
-  @last_place(counted) is some(allowed) and allowed > place
+// Returns `round_at(place)`, unless that has too many digits, as when a carry takes 9.96 at two
+// digits to 10.0. Then it starts again one place higher, so the result is still only rounded once.
+// `last_place_of` applies the rule that chose `place` to the result.
+internal fn round_without_extra_digit<T, E>(
+  place: Int,
+  round_at: fn(Int) -> T fails E,
+  last_place_of: fn(T) -> Int?,
+) -> T fails E {
+  rounded = round_at(place)
+  if last_place_of(rounded) is some(allowed) and allowed > place { return round_at(place + 1) }
+  rounded
 }

@@ -1,7 +1,8 @@
 import ./parsing { parse_number }
+import ./scaling { Scaling }
 
 fn rounded(text: Str, precision: Precision, rounding: Round = :half_even) -> Text {
-  "{precision.round(parse_number(text, 5_000), rounding)}"
+  "{Scaling.unscaled.round(parse_number(text, 5_000), precision, rounding)}"
 }
 
 test "each rule keeps the digits that it names" {

@@ -2,7 +2,7 @@
 
 import ./loss { keeps_measurement, keeps_measurement_spec, keeps_number, keeps_number_spec }
 import ./number { Number, exact_share, shares_keep_order, shares_keep_strict_order }
-import ./precision { Precision }
+import ./precision { Precision, round_without_extra_digit }
 import ./reading { Limit, Margin, Measurement, Reading, Span, margin_adds_to_bounds }
 import ./scaling { Scaling }
 import ./writing { Exponent, Notation }
@@ -101,12 +101,7 @@ fn Format.fit_limit(self, original: Limit, scaling: Scaling) -> Limit {
 
   // Any other direction would claim more than the original did.
   outward: Round = if original.relation.is_upper { :ceiling } else { :floor }
-  place = scaling.last_place(@precision, original.threshold) else return original
-  var threshold = scaling.old_to_new(original.threshold, place, outward)
-  if @precision.is_too_fine(place, threshold) {
-    threshold = scaling.old_to_new(original.threshold, place + 1, outward)
-  }
-
+  threshold = scaling.round(original.threshold, @precision, outward)
   Limit { ..original, threshold }
 }
 
@@ -120,15 +115,17 @@ fn Format.fit_measurement(self, original: Measurement, scaling: Scaling) -> Meas
 
   place = scaling.last_place(@precision, @counted_number(original))
     else return @fit_at(original, none, scaling)
-  fitted = @fit_at(original, place, scaling)
 
   // A percentage is rounded to its own digits, so a carry in it is no reason to shorten the value.
-  if @notation == :percent and @precision.follows_margin() { return fitted }
-  if @counted_number(fitted) is some(number) and @precision.is_too_fine(place, number) {
-    return @fit_at(original, place + 1, scaling)
+  if @notation == :percent and @precision.follows_margin() {
+    return @fit_at(original, place, scaling)
   }
 
-  fitted
+  round_without_extra_digit(
+    place,
+    last => @fit_at(original, last, scaling),
+    fitted => @precision.last_place(try @counted_number(fitted)),
+  )
 }
 
 // Returns the number whose digits the precision counts. Among margins that's the smallest side that
@@ -323,7 +320,7 @@ fn Format.fit_percent(
   }
 
   shortened = if @precision.follows_margin() {
-    @precision.round(percent, :ceiling)
+    Scaling.unscaled.round(percent, @precision, :ceiling)
   } else {
     percent
   }
@@ -349,9 +346,12 @@ fn to_percent(offset: Number, value: Number, digits: Size, fewest_inexact: Size)
   shortened = if percent.percent_of(value).compare(offset) == 0 {
     percent.trimmed(percent.place_of_digit(digits))
   } else {
-    // A carry adds a digit, as when 0.0998 becomes 0.100.
-    rounded = percent.rounded(percent.place_of_digit(inexact_digits), :ceiling)
-    rounded.trimmed(rounded.place_of_digit(inexact_digits))
+    // A margin may have more digits than a Precision can count.
+    round_without_extra_digit(
+      percent.place_of_digit(inexact_digits),
+      last => percent.rounded(last, :ceiling),
+      rounded => rounded.place_of_digit(inexact_digits),
+    )
   }
 
   proof shares_keep_order(percent, shortened, value)

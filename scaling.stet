@@ -2,7 +2,7 @@
 
 import ./factor { ConversionError, Ratio }
 import ./number { Number }
-import ./precision { Precision }
+import ./precision { Precision, round_without_extra_digit }
 import ./reading { Span }
 
 // What the old numbers still have to be multiplied by.
@@ -67,6 +67,24 @@ internal fn Scaling.last_place(self, precision: Precision, counted: Number?) -> 
   }
 
   fail ConversionError.no_last_place
+}
+
+// Rounds a number that stands alone, such as a threshold, and whose own digits are counted.
+internal fn Scaling.round(self, number: Number, precision: Precision, rounding: Round) -> Number {
+  claim if fails { not @can_always_end(precision) }
+  claim if succeeds { @rounds_to(number, result, precision, rounding) }
+  claim if succeeds and rounding == :ceiling {
+    result.exact() * @over() >= number.exact() * @times()
+  }
+
+  claim if succeeds and rounding == :floor { result.exact() * @over() <= number.exact() * @times() }
+
+  place = @last_place(precision, number) else return number
+  round_without_extra_digit(
+    place,
+    last => @old_to_new(number, last, rounding),
+    rounded => precision.last_place(rounded),
+  )
 }
 
 internal fn Scaling.old_to_new(self, number: Number, place: Int, rounding: Round) -> Number {
