@@ -62,8 +62,8 @@ internal fn Scaling.last_place(self, precision: Precision, counted: Number?) -> 
   // Endless digits have to stop somewhere, and a zero has no first digit to count from.
   if counted is some(number) and (precision is :decimals(_) or not number.is_zero()) {
     // This keeps at least three digits, which is all that a precision looks at.
-    third_place = number.place - ratio.denominator.magnitude.decimal().size - 2
-    if precision.last_place(@old_to_new(number, third_place, :down)) is some(place) { return place }
+    fine_place = number.place - ratio.denominator.magnitude.decimal().size - 2
+    if precision.last_place(@old_to_new(number, fine_place, :down)) is some(place) { return place }
   }
 
   fail ConversionError.no_last_place
@@ -109,14 +109,22 @@ internal fn Scaling.common_to_new(self, number: Number, place: Int, rounding: Ro
 }
 
 internal fn Scaling.new_to_common(self, number: Number) -> Number {
+  claim result.exact() == number.exact() * @over()
+
   if self is :by(ratio) { number.times(ratio.denominator) } else { number }
 }
 
 internal fn Scaling.old_span_to_common(self, take span: Span) -> Span {
+  claim result.lower.exact() == span.lower.exact() * @times()
+  claim result.upper.exact() == span.upper.exact() * @times()
+
   if self is :by(ratio) { span.times(ratio.numerator) } else { span }
 }
 
 internal fn Scaling.new_span_to_common(self, take span: Span) -> Span {
+  claim result.lower.exact() == span.lower.exact() * @over()
+  claim result.upper.exact() == span.upper.exact() * @over()
+
   if self is :by(ratio) { span.times(ratio.denominator) } else { span }
 }
 
