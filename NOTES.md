@@ -44,5 +44,5 @@
 - After such a factor, a percentage's digits follow the margin as it was written, and aren't endless: `1.250 ± 0.005 in` at three margin digits is `(31.750 ± 0.4%) mm`.
 - Between °C and K, `:percent` starts from the plain margin that a percentage became, and its digits. So `20.0 °C ± 5%` gives `(293.15 ± 0.35%) K`, rounded.
 - °C or K is alone if it's the only symbol and its power is 1, so `K¹` converts to °C, and `K·m/m` doesn't.
-- A ratio with a slash has the dimension of what's before the slash, so `cm⁻¹/m⁻¹` doesn't convert to `mm/m`. Without one, a ratio has a positive and a negative power, in either order, so `Hz·s` isn't one.
-- `ppm/%` is a ratio too, with no dimension, so it doesn't convert to `mg/kg`.
+- A proportion with a slash has the dimension of what's before the slash, so `cm⁻¹/m⁻¹` doesn't convert to `mm/m`. Without one, a proportion has a positive and a negative power, in either order, so `Hz·s` isn't one.
+- `ppm/%` is a proportion too, with no dimension, so it doesn't convert to `mg/kg`.

@@ -112,12 +112,12 @@ With a `target`, `rewrite` converts by the exact defined factor, or between °C 
 - **Any other factor needs a precision that fixes a last place.** It's applied to the exact converted numbers as if their digits were endless, so a value or a limit may gain some. `is_rounded` says whether the value or the bounds moved, or a number lost significant digits.
 - **°C alone converts to and from K alone,** with or without a prefix on K. `20.0 ± 0.5 °C` is `(293.15 ± 0.5) K`. The value or limit is exact, and ends at hundredths of a degree, or where it did if that's finer. That isn't rounding, even if it leaves fewer significant digits, and the precision then applies as usual, in the new unit. Nothing is checked against absolute zero.
 - **Between °C and K, each margin keeps its size in degrees,** so `20.0 °C ± 5%` is `(293.15 ± 1.0) K`. The value is always taken for a temperature, and never for a difference between two.
-- **A ratio doesn't convert to a ratio of another dimension,** so `mmol/mol` to `g/kg` fails, and so does `mg·kg⁻¹` to `µL/L`. A ratio is one symbol divided by another of the same dimension, by a slash or a negative power, as in `cm³/L`. **%, ppm and ppb don't say what they're a ratio of,** so they convert to and from any ratio, as does a longer unit with no dimension. Nothing stops you from taking `5 mg/kg` to `5 ppm`, and that to `5 µL/L`.
+- **A proportion doesn't convert to a proportion of another dimension,** so `mmol/mol` to `g/kg` fails, and so does `mg·kg⁻¹` to `µL/L`. A proportion is one symbol divided by another of the same dimension, by a slash or a negative power, as in `cm³/L`. **%, ppm and ppb don't say what they're a proportion of,** so they convert to and from any proportion, as does a longer unit with no dimension. Nothing stops you from taking `5 mg/kg` to `5 ppm`, and that to `5 µL/L`.
 
 | `ConversionError` | When |
 |-|-|
 | `:no_unit` | The reading has no unit. |
-| `:different_dimensions` | The SI dimensions differ, or those of two ratios do. %, ppm and ppb have none. Each of your words is its own. So is °C, except between °C alone and K alone, so `°C/min` doesn't convert to `K/min`. |
+| `:different_dimensions` | The SI dimensions differ, or those of two proportions do. %, ppm and ppb have none. Each of your words is its own. So is °C, except between °C alone and K alone, so `°C/min` doesn't convert to `K/min`. |
 | `:no_last_place` | The factor isn't a power of ten, and the precision is `:as_written`, or counts the digits of a zero or of no margin. |
 
 ## What's proved
@@ -162,7 +162,7 @@ Where the proofs stop:
 - That `parse` reads a text correctly or refuses it. Each spelling of a sign or a superscript has a test, and generated texts with every form of margin and exponent are compared digit for digit with a model in plain integers. Other generated texts check that an exponent is refused where it could mean two things, or would be taken for a label, and that parentheses around a whole measurement change nothing.
 - That a unit is read correctly or refused, and that a margin's own unit is converted. Each symbol is tried with each prefix, and generated texts check that asking for units changes no other reading, and that a percentage margin is refused after any unit that holds `%`.
 - That each symbol has the right size and dimension, that different dimensions are refused, and that a power of ten is recognized. Each symbol is compared with its definition.
-- That two ratios convert exactly when their dimensions are the same. Ratios of 17 quantities are tried against each other, in each spelling.
+- That two proportions convert exactly when their dimensions are the same. Proportions of 17 quantities are tried against each other, in each spelling.
 - That a conversion has just the digits that its rule asks for, and that `:no_last_place` is given exactly when the rule fixes none. Generated readings are compared with a model in exact fractions, digit for digit except in a percentage.
 - That no other unit that holds °C converts to one with K in its place, and how many digits a percentage of a temperature has as a plain margin. Generated temperatures are compared digit for digit with a model in plain integers, and are taken there and back through their text.
 - That a result's `text` is in the chosen notation, and reads back as its `reading`, unit and all. That's tried on those texts and on readings built by hand.

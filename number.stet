@@ -24,9 +24,9 @@ pub type Number { pub readonly coefficient: Integer, pub readonly place: Place }
 
 pub Number is Equal
 
-// Claims have no fractions, so they count in a unit so small that every Number, and every
+// Claims have no fractions, so they count in grains so small that every Number, and every
 // percentage of one, is a whole number of them. This is how many of those make 10^place.
-pub spec fn unit(place: Int) -> Int {
+pub spec fn place_value(place: Int) -> Int {
   opaque
 
   claim result > 0
@@ -34,12 +34,12 @@ pub spec fn unit(place: Int) -> Int {
   big.power(10, place + (1 << 65))
 }
 
-// The number's exact size, in the units that claims count in.
-pub spec fn Number.exact(self) -> Int { @coefficient.value() * unit(@place) }
+// The number's exact size, in the grains that claims count in.
+pub spec fn Number.exact(self) -> Int { @coefficient.value() * place_value(@place) }
 
-proof fn units_differ_by_a_power(coarse: Int, fine: Int) {
+proof fn place_values_differ_by_a_power(coarse: Int, fine: Int) {
   require -(1 << 65) <= fine <= coarse
-  claim unit(coarse) == big.power(10, coarse - fine) * unit(fine)
+  claim place_value(coarse) == big.power(10, coarse - fine) * place_value(fine)
 }
 
 pub fn Number.new(take coefficient: Integer, place: i32) -> Number { Number { coefficient, place } }
@@ -86,16 +86,17 @@ internal fn Number.place_of_digit(self, position: Size) -> Position {
 // Counts the digits that it takes to write the number without an exponent.
 internal fn Number.plain_digits(self) -> Int { max(@leading_place(), 0) - min(@place, 0) + 1 }
 
-// Returns the same digits times 10^exponent, or none if they'd be too far from the point.
-internal fn Number.shifted(self, exponent: Int) -> Number? {
-  Number { coefficient: @coefficient, place: try Place.of(try @place.checked_add(exponent)) }
-}
-
-// The same as `shifted`, for an exponent that comes from a unit.
+// Returns the same digits times 10^exponent.
 internal fn Number.with_point_moved(self, exponent: Position) -> Number {
   claim result.is_moved_from(self, exponent)
 
   Number { coefficient: @coefficient, place: to_place(@place + exponent) }
+}
+
+// The same, for an exponent from a text. It's none if the digits would be too far from the point.
+internal fn Number.checked_with_point_moved(take self, exponent: Int) -> Number? {
+  place = try Place.of(try @place.checked_add(exponent))
+  Number { coefficient: @coefficient, place }
 }
 
 // Whether this has the digits of `original`, times 10^exponent.
@@ -103,10 +104,12 @@ pub spec fn Number.is_moved_from(self, original: Number, exponent: Int) -> Bool 
   @coefficient == original.coefficient and @place == original.place + exponent
 }
 
-// Moving the point multiplies a size by 10^exponent, which is unit(exponent) over unit(0).
+// Moving the point multiplies a size by 10^exponent, which is place_value(exponent) over
+// place_value(0).
 pub proof fn moving_multiplies(count: Int, place: Int, exponent: Int) {
   require place >= Int.min_value(), exponent >= Int.min_value()
-  claim count * unit(place + exponent) * unit(0) == count * unit(place) * unit(exponent)
+  claim count * place_value(place + exponent) * place_value(0)
+    == count * place_value(place) * place_value(exponent)
 
   big.exponents_add(10, place + (1 << 65), exponent + (1 << 65))
   big.exponents_add(10, place + exponent + (1 << 65), 1 << 65)
@@ -129,7 +132,7 @@ internal fn Number.padded(self, place: Place) -> Number {
   claim result.exact() == @exact() and result.place == min(@place, place)
 
   if @place <= place { return self }
-  proof units_differ_by_a_power(@place, place)
+  proof place_values_differ_by_a_power(@place, place)
   Number { coefficient: @coefficient.mul(power_of_ten(@place - place)), place }
 }
 
@@ -176,7 +179,7 @@ internal fn Number.at_most(self, other: Number) -> Number {
 // The exact size of `percent` percent of `whole`, whose sign is ignored.
 pub spec fn exact_share(percent: Number, whole: Number) -> Int {
   percent.coefficient.value() * whole.coefficient.value().abs()
-    * unit(percent.place + whole.place - 2)
+    * place_value(percent.place + whole.place - 2)
 }
 
 // A percentage is a hundredth of a product, so a larger one gives a share that's no smaller.
@@ -198,16 +201,16 @@ pub proof fn shares_keep_strict_order(smaller: Number, larger: Number, whole: Nu
   share_is_a_product(larger, whole)
 }
 
-// This ties `exact_share` to its plain meaning, since unit(2) is the number 100.
+// This ties `exact_share` to its plain meaning, since place_value(2) is the number 100.
 pub proof fn share_is_a_product(percent: Number, whole: Number) {
-  claim exact_share(percent, whole) * unit(2) == percent.exact() * whole.exact().abs()
+  claim exact_share(percent, whole) * place_value(2) == percent.exact() * whole.exact().abs()
 
-  units_multiply(percent.place, whole.place)
+  place_values_multiply(percent.place, whole.place)
 }
 
-proof fn units_multiply(a: Int, b: Int) {
+proof fn place_values_multiply(a: Int, b: Int) {
   require a >= Int.min_value(), b >= Int.min_value()
-  claim unit(a + b - 2) * unit(2) == unit(a) * unit(b)
+  claim place_value(a + b - 2) * place_value(2) == place_value(a) * place_value(b)
 
   big.exponents_add(10, a + (1 << 65), b + (1 << 65))
   big.exponents_add(10, a + b - 2 + (1 << 65), 2 + (1 << 65))
@@ -249,7 +252,12 @@ pub spec fn Number.is_rounding_of(
 ) -> Bool {
   opaque
 
-  is_rounded_multiple(@coefficient.value(), unit(@place) * over, original.exact() * times, rounding)
+  is_rounded_multiple(
+    @coefficient.value(),
+    place_value(@place) * over,
+    original.exact() * times,
+    rounding,
+  )
 }
 
 // Whether this is exactly `original` × `times` / `over`, with at least as many significant digits.
@@ -286,7 +294,7 @@ internal fn Number.rounded(self, place: Int, rounding: Round) -> Number {
   claim if rounding == :floor { result.exact() <= @exact() }
 
   if place <= @place { return self }
-  proof units_differ_by_a_power(place, @place)
+  proof place_values_differ_by_a_power(place, @place)
   last = to_place(place)
   coefficient = @coefficient.div_rounded(power_of_ten(last - @place), rounding) else never
   spec step = big.power(10, place - @place)
@@ -294,7 +302,7 @@ internal fn Number.rounded(self, place: Int, rounding: Round) -> Number {
     coefficient.value(),
     step,
     @coefficient.value(),
-    unit(@place),
+    place_value(@place),
     rounding,
   )
   Number { coefficient, place: last }
@@ -317,12 +325,12 @@ internal fn Number.divided(self, divisor: Integer, place: Int, rounding: Round) 
   dividend = @padded(last)
   step = divisor.mul(power_of_ten(last - dividend.place))
   coefficient = dividend.coefficient.div_rounded(step, rounding) else never
-  proof units_differ_by_a_power(last, dividend.place)
+  proof place_values_differ_by_a_power(last, dividend.place)
   proof rounding_ignores_scale(
     coefficient.value(),
     step.value(),
     dividend.coefficient.value(),
-    unit(dividend.place),
+    place_value(dividend.place),
     rounding,
   )
   Number { coefficient, place: last }
@@ -341,7 +349,7 @@ internal fn Number.trimmed(self, place: Int) -> Number {
 
     division = number.coefficient.div_rem_floor(power_of_ten(step)) else never
     if division.remainder.is_zero() {
-      proof units_differ_by_a_power(number.place + step, number.place)
+      proof place_values_differ_by_a_power(number.place + step, number.place)
       number = Number { coefficient: division.quotient, place: number.place + step }
       step = min(step, last - number.place)
     } else {

@@ -72,9 +72,12 @@ fn Parser.measurement(edit self) -> Measurement {
   @add_margins(edit draft)
   @end_margins(draft)
 
-  allows_shared_exponent = draft.allows_shared_exponent()
-  var measurement = draft.into_measurement()
-  if allows_shared_exponent { @apply_shared_exponent(edit measurement) }
+  var measurement = if draft.allows_shared_exponent() {
+    @with_shared_exponent(draft.into_measurement())
+  } else {
+    draft.into_measurement()
+  }
+
   if measurement.unit is none { measurement.unit = @unit() }
   measurement
 }
@@ -87,13 +90,9 @@ fn Parser.add_margins(edit self, edit draft: Draft) {
 
   var unread = @cursor.scanner.remaining()
   loop {
-    var written = @margin(draft) else break
-    if written.margin.is_percent {
-      if refuses_percentages { fail @cursor.error(:ambiguous_percent) }
-    } else {
-      @apply_own_unit(edit written, draft)
-    }
-
+    found = @margin(draft) else break
+    if refuses_percentages and found.margin.is_percent { fail @cursor.error(:ambiguous_percent) }
+    var written = @with_own_unit(found, draft)
     written.margin.label = @label()
     draft.margins.push(written)
 
@@ -126,36 +125,32 @@ fn Parser.expect_no_unit_after_percent(edit self) {
 }
 
 // After a value with a unit, reads the one that a plain margin may end in, and converts the margin.
-fn Parser.apply_own_unit(edit self, edit written: WrittenMargin, draft: Draft) {
-  value_unit = draft.value_unit else return
+fn Parser.with_own_unit(edit self, take written: WrittenMargin, draft: Draft) -> WrittenMargin {
+  value_unit = draft.value_unit else return written
+  if written.margin.is_percent { return written }
 
   // Digits in parentheses count the value's own, so they can't be in another unit.
   start = @cursor.next_offset()
   own_unit = if written.setting == :in_the_open { @unit() } else { none }
-  written.has_own_unit = own_unit is not none
-  if not draft.allows_plain_margin(written.has_own_unit) {
+  if not draft.allows_plain_margin(has_own_unit: own_unit is not none) {
     fail ParseError { problem: :mixed_units, offset: start }
   }
 
-  unit = own_unit else return
+  unit = own_unit else return written
   exponent = unit.prefix_exponent_to(value_unit)
     else fail ParseError { problem: :different_margin_unit, offset: start }
 
-  written.margin = @scaled_margin(written.margin, exponent, start)
+  margin = @move_margin_point(written.margin, exponent, start)
+  WrittenMargin { ..written, margin, has_own_unit: true }
 }
 
 // Reads the exponent that may follow a whole measurement, and applies it to all but percentages.
-fn Parser.apply_shared_exponent(edit self, edit measurement: Measurement) {
+fn Parser.with_shared_exponent(edit self, take measurement: Measurement) -> Measurement {
   start = @cursor.next_offset()
-  exponent = @exponent() else return
-  measurement.value = @scaled(measurement.value, exponent, start)
-  for edit margin in measurement.margins { margin = @scaled_margin(margin, exponent, start) }
-}
-
-fn Parser.scaled_margin(self, margin: Margin, exponent: Int, start: Size) -> Margin {
-  if margin.is_percent { return margin }
-  lower = @scaled(margin.lower, exponent, start)
-  Margin { ..margin, lower, upper: @scaled(margin.upper, exponent, start) }
+  exponent = @exponent() else return measurement
+  value = @move_point(measurement.value, exponent, start)
+  margins = measurement.margins.map(margin => @move_margin_point(margin, exponent, start))
+  Measurement { value, margins, unit: measurement.unit }
 }
 
 // One number of a margin.
@@ -225,7 +220,7 @@ fn Parser.number_in_parentheses(edit self, draft: Draft) -> Number {
   start = @cursor.next_offset()
   number = @unsigned()
   has_point = @cursor.scanner.text_since(start).contains(".")
-  if not has_point { return @scaled(number, draft.value.number.place, start) }
+  if not has_point { return @move_point(number, draft.value.number.place, start) }
 
   if draft.exponent_that_may_cover_parentheses() is some(exponent) {
     fail ParseError { problem: :ambiguous_exponent, offset: exponent.offset }
@@ -273,7 +268,10 @@ fn Parser.unsigned_with_exponent(edit self) -> WrittenNumber {
   number = @unsigned()
   offset = @cursor.next_offset()
   power = @exponent() else return WrittenNumber { number }
-  WrittenNumber { number: @scaled(number, power, offset), exponent: OwnExponent { power, offset } }
+  WrittenNumber {
+    number: @move_point(number, power, offset),
+    exponent: OwnExponent { power, offset },
+  }
 }
 
 // Reads e-5, × 10^-5 or × 10⁻⁵, if one comes next.
@@ -317,17 +315,23 @@ fn Parser.unsigned(edit self) -> Number {
   if written.is_empty() { fail ParseError { problem: :expected_number, offset: start } }
 
   magnitude = Nat.parse_decimal(written, @max_digits) else fail @too_many_digits(start)
-  @scaled(Number.new(magnitude.to_integer(), 0), -fraction.size, start)
+  @move_point(Number.new(magnitude.to_integer(), 0), -fraction.size, start)
 }
 
 // Reads a unit, if they were asked for and one comes next.
 fn Parser.unit(edit self) -> Unit? { read_unit(edit @cursor, try @words) }
 
 // Returns `number` times 10^exponent, unless that needs too many digits.
-fn Parser.scaled(self, number: Number, exponent: Int, start: Size) -> Number {
-  scaled = number.shifted(exponent) else fail @too_many_digits(start)
-  if scaled.plain_digits() > @max_digits { fail @too_many_digits(start) }
-  scaled
+fn Parser.move_point(self, take number: Number, exponent: Int, start: Size) -> Number {
+  moved = number.checked_with_point_moved(exponent) else fail @too_many_digits(start)
+  if moved.plain_digits() > @max_digits { fail @too_many_digits(start) }
+  moved
+}
+
+fn Parser.move_margin_point(self, margin: Margin, exponent: Int, start: Size) -> Margin {
+  if margin.is_percent { return margin }
+  lower = @move_point(margin.lower, exponent, start)
+  Margin { ..margin, lower, upper: @move_point(margin.upper, exponent, start) }
 }
 
 fn Parser.too_many_digits(self, offset: Size) -> ParseError {

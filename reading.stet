@@ -139,7 +139,7 @@ internal fn Span.times(take self, count: Integer) -> Span {
   Span { lower: @lower.times(count), upper: @upper.times(count) }
 }
 
-// Returns the margin's offsets in the units of `value`, even if it's a percentage.
+// Returns the margin's offsets from `value` as plain numbers, even if it's a percentage.
 internal fn Margin.offsets(self, value: Number) -> Span {
   claim result.lower.exact() == @lower_offset(value)
   claim result.upper.exact() == @upper_offset(value)

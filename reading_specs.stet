@@ -138,8 +138,8 @@ pub spec fn Measurement.is_exact_conversion_of(
 // Whether this is the same kind of reading, and its bounds contain the original's times `factor`.
 // Those may not be decimals, so `allows` can't say it.
 pub spec fn Reading.contains_conversion_of(self, original: Reading, factor: Factor) -> Bool {
-  times = factor.ratio.times() * number.unit(factor.exponent)
-  over = factor.ratio.over() * number.unit(0)
+  times = factor.ratio.times() * number.place_value(factor.exponent)
+  over = factor.ratio.over() * number.place_value(0)
   match (original, self) {
     (:measured(before), :measured(after)) => after.lowest() * over <= before.lowest() * times
       and after.highest() * over >= before.highest() * times

@@ -341,7 +341,7 @@ fn to_percent(offset: Number, value: Number, digits: Size, fewest_inexact: Size)
   if offset.is_zero() { return Number.zero() }
   if value.is_zero() { fail PercentOfZero {} }
 
-  inexact_digits = max(digits, fewest_inexact)
+  inexact_digits: Size = max(digits, fewest_inexact)
   percent = offset.as_percent_of(value, inexact_digits)
   shortened = if percent.percent_of(value).compare(offset) == 0 {
     percent.trimmed(percent.place_of_digit(digits))

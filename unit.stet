@@ -35,7 +35,7 @@ internal fn Unit.prefix_exponent_to(self, target: Unit) -> Int? {
 }
 
 // Returns what a number in this unit is multiplied by to be in `target`, or none if their
-// dimensions differ, or they're ratios of different dimensions.
+// dimensions differ, or they're proportions of different dimensions.
 internal fn Unit.factor_to(self, target: Unit) -> Factor? {
   claim if @needs_shift_to(target) { result is none }
 
@@ -43,8 +43,8 @@ internal fn Unit.factor_to(self, target: Unit) -> Factor? {
   if not is_dimensionless(quotient) { return none }
 
   // Taking mmol/mol to g/kg would need molar masses.
-  if @ratio_dividend() is some(from)
-      and target.ratio_dividend() is some(to)
+  if @proportion_dividend() is some(from)
+      and target.proportion_dividend() is some(to)
       and not is_dimensionless([from, to.inverse()]) {
     return none
   }
@@ -59,9 +59,9 @@ internal fn Unit.factor_to(self, target: Unit) -> Factor? {
   Factor.new(numerator, denominator, to_place(quotient.sum(term => term.exponent())))
 }
 
-// If the unit is one symbol divided by another of the same dimension, returns the one that's
-// divided, such as the mg of mg/kg or of kg⁻¹·mg.
-fn Unit.ratio_dividend(self) -> Term? {
+// A proportion is one symbol divided by another of the same dimension. If the unit is one, returns
+// the symbol that's divided, such as the mg of mg/kg or of kg⁻¹·mg.
+fn Unit.proportion_dividend(self) -> Term? {
   [first, second] = @terms else return none
   if not is_dimensionless(@terms) { return none }
 
@@ -94,10 +94,13 @@ pub spec fn Unit.needs_shift_to(self, target: Unit) -> Bool {
 // The place of one degree in a number that's in °C or K, such as 3 for mK.
 pub spec fn Unit.degree_place(self) -> Int { -(@kelvin_prefix() else 0) }
 
-// The temperature that an exact size in °C or K stands for, in kelvins times unit(0).
+// The temperature that an exact size in °C or K stands for, in kelvins times place_value(0).
 pub spec fn Unit.kelvins(self, size: Int) -> Int {
-  if @is_celsius() { return (size + 27_315 * number.unit(-2)) * number.unit(0) }
-  size * number.unit(-@degree_place())
+  if @is_celsius() {
+    return (size + 27_315 * number.place_value(-2)) * number.place_value(0)
+  }
+
+  size * number.place_value(-@degree_place())
 }
 
 // Whether `shift` keeps the size of a degree, and adds or takes away 27,315 hundredths of one.
@@ -109,7 +112,7 @@ pub spec fn Unit.is_shifted_by(self, shift: Shift, target: Unit) -> Bool {
 
 pub proof fn shift_keeps_temperature(from: Unit, to: Unit, shift: Shift, before: Int, moved: Int) {
   require from.needs_shift_to(to), from.is_shifted_by(shift, to)
-  require moved * number.unit(0) == before * number.unit(shift.exponent)
+  require moved * number.place_value(0) == before * number.place_value(shift.exponent)
   claim to.kelvins(moved + shift.offset.exact()) == from.kelvins(before)
 
   moving_multiplies(27_315, shift.offset.place, -shift.exponent)

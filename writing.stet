@@ -77,7 +77,7 @@ fn in_parentheses(margin: Margin, value: Number, exponent: Position) -> Text {
 fn in_the_open(margin: Margin, notation: Notation, exponent: Position) -> Text {
   scale = if margin.is_percent { 0 } else { exponent }
   digits = if margin.is_symmetric() and notation != :lopsided {
-    "± {margin.upper.mantissa(scale)}{unit_sign(margin)}"
+    "± {margin.upper.mantissa(scale)}{percent_sign(margin)}"
   } else {
     sides(margin, scale)
   }
@@ -89,12 +89,12 @@ fn in_the_open(margin: Margin, notation: Notation, exponent: Position) -> Text {
 fn sides(margin: Margin, scale: Position) -> Text {
   upper_sign = if margin.upper.is_negative() { "-" } else { "+" }
   lower_sign = if margin.lower.is_negative() or margin.lower.is_zero() { "-" } else { "+" }
-  upper = "{upper_sign}{margin.upper.abs().mantissa(scale)}{unit_sign(margin)}"
-  lower = "{lower_sign}{margin.lower.abs().mantissa(scale)}{unit_sign(margin)}"
+  upper = "{upper_sign}{margin.upper.abs().mantissa(scale)}{percent_sign(margin)}"
+  lower = "{lower_sign}{margin.lower.abs().mantissa(scale)}{percent_sign(margin)}"
   "{upper}/{lower}"
 }
 
-fn unit_sign(margin: Margin) -> Str {
+fn percent_sign(margin: Margin) -> Str {
   if margin.is_percent { "%" } else { "" }
 }
 

@@ -56,17 +56,17 @@ pub proof fn conversion_takes_two_steps(
 }
 
 proof fn order_carries_over(before: Int, middle: Int, after: Int, factor: Factor) {
-  require middle * number.unit(0) == before * number.unit(factor.exponent)
+  require middle * number.place_value(0) == before * number.place_value(factor.exponent)
   claim (
-    after * (factor.ratio.over() * number.unit(0))
-      - before * (factor.ratio.times() * number.unit(factor.exponent))
+    after * (factor.ratio.over() * number.place_value(0))
+      - before * (factor.ratio.times() * number.place_value(factor.exponent))
   ).sign() == (after * factor.ratio.over() - middle * factor.ratio.times()).sign()
 }
 
 proof fn moving_multiplies_bounds(before: Measurement, after: Measurement, exponent: Position) {
   require after.is_moved_from(before, exponent)
-  claim after.lowest() * number.unit(0) == before.lowest() * number.unit(exponent)
-  claim after.highest() * number.unit(0) == before.highest() * number.unit(exponent)
+  claim after.lowest() * number.place_value(0) == before.lowest() * number.place_value(exponent)
+  claim after.highest() * number.place_value(0) == before.highest() * number.place_value(exponent)
 
   moving_multiplies(before.value.coefficient.value(), before.value.place, exponent)
   moving_multiplies_sums(before, after, exponent, before.margins.size)
@@ -79,12 +79,14 @@ proof fn moving_multiplies_sums(
   count: Size,
 ) {
   require after.is_moved_from(before, exponent), count <= before.margins.size
-  claim after.margins[..count].sum(margin => margin.lower_offset(after.value)) * number.unit(0)
+  claim after.margins[..count].sum(margin => margin.lower_offset(after.value))
+      * number.place_value(0)
     == before.margins[..count].sum(margin => margin.lower_offset(before.value))
-      * number.unit(exponent)
-  claim after.margins[..count].sum(margin => margin.upper_offset(after.value)) * number.unit(0)
+      * number.place_value(exponent)
+  claim after.margins[..count].sum(margin => margin.upper_offset(after.value))
+      * number.place_value(0)
     == before.margins[..count].sum(margin => margin.upper_offset(before.value))
-      * number.unit(exponent)
+      * number.place_value(exponent)
 
   if count > 0 {
     moving_multiplies_sums(before, after, exponent, count - 1)
@@ -106,10 +108,10 @@ proof fn moving_multiplies_offsets(
   exponent: Position,
 ) {
   require after.is_moved_from(before, exponent), moved.is_moved_from(value, exponent)
-  claim after.lower_offset(moved) * number.unit(0)
-    == before.lower_offset(value) * number.unit(exponent)
-  claim after.upper_offset(moved) * number.unit(0)
-    == before.upper_offset(value) * number.unit(exponent)
+  claim after.lower_offset(moved) * number.place_value(0)
+    == before.lower_offset(value) * number.place_value(exponent)
+  claim after.upper_offset(moved) * number.place_value(0)
+    == before.upper_offset(value) * number.place_value(exponent)
 
   size = if before.is_percent { value.coefficient.value().abs() } else { 1 }
   place = if before.is_percent { value.place - 2 } else { 0 }

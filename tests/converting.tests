@@ -164,12 +164,12 @@ test "a conversion needs a unit of the same dimension" {
   }
 }
 
-test "a ratio of one quantity doesn't convert to a ratio of another" {
+test "a proportion of one quantity doesn't convert to a proportion of another" {
   (text, target) = each(("10 mmol/mol", "g/kg"), ("5 mg·kg⁻¹", "µL/L"), ("2 mm/m", "mL/L"))
   expect converted(text, target) fails ConversionError.different_dimensions
 }
 
-test "a ratio converts to one of the same quantity, and to and from ppm" {
+test "a proportion converts to one of the same quantity, and to and from ppm" {
   expect converted("5 mg/kg", "g/kg") == "0.005 g/kg"
   expect converted("5 mg/kg", "ppm") == "5 ppm"
   expect converted("5 ppm", "µL/L") == "5 µL/L"

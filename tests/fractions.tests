@@ -31,8 +31,8 @@ fn Cut.precision(self) -> Precision {
 // Sizes are counted in 1e-25 of the new unit, divided by `over`.
 const finest_place = -25
 
-fn Pair.size(self, units: i128) -> Integer {
-  Integer.from_i128(units * @times).mul_int(1_000_000_000)
+fn Pair.size(self, grains: i128) -> Integer {
+  Integer.from_i128(grains * @times).mul_int(1_000_000_000)
 }
 
 fn Pair.step(self, place: Int) -> Integer {
@@ -90,7 +90,7 @@ fn Pair.numbers_at(
   place: Int,
   rounding: Round,
 ) -> List<Number> {
-  exact = @size(model.value.units())
+  exact = @size(model.value.grains())
   value = @round(exact, place, rounding)
   moved = @size_of(value).sub(exact)
   zero = Integer.from_int(0)
@@ -126,7 +126,7 @@ fn Pair.numbers(
   rounding: Round,
 ) -> List<Number>? {
   counted: List<Integer> = if cut is :value_digits(_) {
-    [@size(model.value.units())]
+    [@size(model.value.grains())]
   } else {
     @reaches(model, notation).flat_map(reach => reach.sides())
   }
@@ -239,7 +239,7 @@ test "a converted limit has the model's digits, and stays on its side" (
   before = drawn.figure().number()
   original = Reading.limit(Limit { relation, threshold: before, unit: parse_unit(pair.from) })
   unit = parse_unit(pair.to)
-  exact = pair.size(drawn.figure().units())
+  exact = pair.size(drawn.figure().grains())
   place = pair.last_place(cut, [exact]) else {
     expect rewrite(
       original,

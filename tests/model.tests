@@ -12,13 +12,13 @@ pub data Doubt { one: Figure, other: Figure, is_percent: Bool, label: Label? }
 // All but its percentages are multiplied by 10^`exponent`.
 pub data Model { value: Figure, doubts: List<Doubt>, exponent: Int }
 
-// Sizes are counted in units of 1e-16, which is fine enough for any percentage of any value here.
+// Sizes are counted in grains of 1e-16, which is fine enough for any percentage of any value here.
 const finest_place = -16
 
-pub fn Figure.units(self) -> i128 {
-  var units = i128(@coefficient)
-  for _ in finest_place..@place { units *= 10 }
-  units
+pub fn Figure.grains(self) -> i128 {
+  var grains = i128(@coefficient)
+  for _ in finest_place..@place { grains *= 10 }
+  grains
 }
 
 pub fn Figure.number(self, exponent: Int = 0) -> Number {
@@ -27,13 +27,13 @@ pub fn Figure.number(self, exponent: Int = 0) -> Number {
 
 // Returns the lower side and the upper. Of two that are the same size, the first is the upper.
 pub fn Doubt.sides(self) -> (Figure, Figure) {
-  if @one.units() < @other.units() { (@one, @other) } else { (@other, @one) }
+  if @one.grains() < @other.grains() { (@one, @other) } else { (@other, @one) }
 }
 
 pub fn Doubt.offset(self, side: Figure, value: Figure) -> i128 {
-  if not @is_percent { return side.units() }
+  if not @is_percent { return side.grains() }
   coefficient = side.coefficient * value.coefficient.abs()
-  Figure { coefficient, place: side.place + value.place - 2 }.units()
+  Figure { coefficient, place: side.place + value.place - 2 }.grains()
 }
 
 // Builds the reading from the package's records, without parsing anything.
@@ -53,7 +53,7 @@ pub fn Model.reading(self) -> Reading {
 }
 
 pub fn Model.bounds(self) -> (Number, Number) {
-  var lowest = @value.units(), highest = @value.units()
+  var lowest = @value.grains(), highest = @value.grains()
   for doubt in @doubts {
     (lower, upper) = doubt.sides()
     lowest += doubt.offset(lower, @value)
@@ -63,8 +63,8 @@ pub fn Model.bounds(self) -> (Number, Number) {
   (@number(lowest), @number(highest))
 }
 
-pub fn Model.number(self, units: i128) -> Number {
-  Number.new(Integer.from_i128(units), i32(finest_place + @exponent))
+pub fn Model.number(self, grains: i128) -> Number {
+  Number.new(Integer.from_i128(grains), i32(finest_place + @exponent))
 }
 
 pub fn has_bounds(reading: Reading, bounds: (Number, Number)) -> Bool {

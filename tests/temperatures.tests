@@ -36,8 +36,8 @@ fn Scale.limit(self, relation: Relation, degrees: Figure) -> Reading {
 fn shifted(degrees: Figure, from: Scale, to: Scale) -> Figure {
   offset = Figure { coefficient: to.freezing - from.freezing, place: -2 }
   place = min(degrees.place, -2)
-  step = Figure { coefficient: 1, place }.units()
-  Figure { coefficient: Int((degrees.units() + offset.units()) / step), place }
+  step = Figure { coefficient: 1, place }.grains()
+  Figure { coefficient: Int((degrees.grains() + offset.grains()) / step), place }
 }
 
 // A share keeps the zeros that reach the value's last digit, or that the percentage had digits for.

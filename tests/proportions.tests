@@ -1,5 +1,5 @@
-// A ratio's dimensions cancel, so they can't show that mmol/mol and g/kg measure different things.
-// These tests convert between ratios of every pair of quantities.
+// A proportion's dimensions cancel, so they can't show that mmol/mol and g/kg measure different
+// things. These tests convert between proportions of every pair of quantities.
 
 import uncertainty { ConversionError, parse_unit, parse_with_units, rewrite }
 
@@ -26,10 +26,10 @@ table Quantity | top: Str | bottom: Str | inverse: Str? {
   other_word   | "FNU"    | "FNU"       | "FNU⁻¹"
 }
 
-fn Quantity.ratios(self) -> List<Text> {
-  var ratios: List<Text> = ["{@top}/{@bottom}", "{@bottom} / {@top}"]
-  if @inverse is some(inverse) { ratios.extend(["{@top} {inverse}", "{inverse}·{@top}"]) }
-  ratios
+fn Quantity.proportions(self) -> List<Text> {
+  var proportions: List<Text> = ["{@top}/{@bottom}", "{@bottom} / {@top}"]
+  if @inverse is some(inverse) { proportions.extend(["{@top} {inverse}", "{inverse}·{@top}"]) }
+  proportions
 }
 
 fn converts(from: Str, to: Str) -> Bool {
@@ -43,22 +43,22 @@ fn converts(from: Str, to: Str) -> Bool {
   true
 }
 
-test "two ratios convert exactly when they're of the same quantity, however they're spelled" {
+test "two proportions convert exactly when they're of the same quantity, however they're spelled" {
   one = each(Quantity.all)
   other = each(Quantity.all)
-  for from in one.ratios() {
-    for to in other.ratios() { expect converts(from, to) == (one == other) }
+  for from in one.proportions() {
+    for to in other.proportions() { expect converts(from, to) == (one == other) }
   }
 }
 
-test "any other unit with no dimension converts to and from every ratio" {
+test "any other unit with no dimension converts to and from every proportion" {
   unit = each("%", "ppm", "ppb", "m^0", "Hz·s", "Hz⁻¹·s⁻¹", "%·%", "N·m/J", "%·g/kg")
-  for ratio in each(Quantity.all).ratios() {
-    expect converts(unit, ratio) and converts(ratio, unit)
+  for proportion in each(Quantity.all).proportions() {
+    expect converts(unit, proportion) and converts(proportion, unit)
   }
 }
 
-test "a quotient of two different quantities isn't a ratio" {
+test "a quotient of two different quantities isn't a proportion" {
   (from, to) = each(("mg/L", "kg/m³"), ("J/s", "V²/Ω"), ("N/m", "J/m²"))
   expect converts(from, to)
 }
