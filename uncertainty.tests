@@ -1,14 +1,4 @@
-// Returns the new text, after "≈ " if it was rounded.
-fn rewritten(
-  text: Str,
-  notation: Notation,
-  precision: Precision = :as_written,
-  rounding: Round = :half_even,
-) -> Text {
-  result = rewrite(parse(text), notation, precision, rounding)
-  expect parse(result.text) == result.reading
-  if result.is_rounded { "≈ {result.text}" } else { result.text }
-}
+import ./helpers { measurement_of, rewritten }
 
 test "a change of notation alone rounds nothing" {
   expect rewritten("1.2340(50)", :plus_minus) == "1.2340 ± 0.0050"
@@ -104,7 +94,7 @@ test "each rounding mode differs from the others, under every rule that rounds" 
   notation = each(Notation.all)
   values = ["1.24", "1.25", "1.35", "1.26", "-1.24", "-1.25", "-1.35", "-1.26"].map(value => {
     result = rewrite(parse("{value} ± 0.51"), notation, precision, rounding)
-    "{result.reading.value() else panic("it's a measurement")}"
+    "{measurement_of(result.reading).value}"
   })
 
   expect values.join(" ") == expected
@@ -220,4 +210,10 @@ test "a limit is rounded outward on either side of zero" {
 
 test "a carry leaves no extra digit in the value of a percentage" {
   expect rewritten("9.96 ± 0.02", :percent, :value_digits(2)) == "≈ 10 ± 0.6%"
+}
+
+test "the longest numbers that are allowed can be rewritten" {
+  reading = parse("{"7".repeat(2_500)}.{"3".repeat(2_500)}e0 ± 1e-4999 ± {"9".repeat(5_000)}%")
+  result = rewrite(reading, each(Notation.all))
+  expect parse(result.text, max_digits: 20_000) == result.reading
 }

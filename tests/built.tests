@@ -4,6 +4,7 @@
 import uncertainty {
   Exponent, Label, Limit, Notation, Precision, Reading, Relation, parse, rewrite,
 }
+import ../helpers { measurement_of }
 import ./model { Built, Doubt, Drawn, Figure, Model, Rule, has_bounds }
 
 // Checks what a user would see, which is the text and `is_rounded`.
@@ -27,7 +28,7 @@ fn check_rewrite(model: Model, notation: Notation, rule: Rule, rounding: Round, 
     expect not result.is_rounded
   }
 
-  :measured(measurement) = again else panic("it's a measurement")
+  measurement = measurement_of(again)
   if measurement.margins.all(margin => margin.label is none) {
     expect is_in_notation(result.text, notation, measurement.margins.size)
   }

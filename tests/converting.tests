@@ -3,10 +3,11 @@
 import uncertainty {
   ConversionError, Notation, PercentOfZero, Precision, parse_unit, parse_with_units, rewrite,
 }
+import ../helpers { rewritten }
 
 const words: List<Text> = ["NTU", "FNU"]
 
-// Returns the new text, after "≈ " if it was rounded.
+// Calls `rewritten` with this file's words, and with the options that it varies most first.
 fn converted(
   text: Str,
   target: Str,
@@ -14,10 +15,7 @@ fn converted(
   notation: Notation = :plus_minus,
   rounding: Round = :half_even,
 ) -> Text {
-  unit = parse_unit(target, words)
-  result = rewrite(parse_with_units(text, words), notation, precision, rounding, target: unit)
-  expect parse_with_units(result.text, words) == result.reading
-  if result.is_rounded { "≈ {result.text}" } else { result.text }
+  rewritten(text, notation, precision, rounding, target, words)
 }
 
 test "a power of ten only moves the point" {

@@ -3,13 +3,12 @@
 
 import big { Integer }
 import uncertainty { Limit, Measurement, Notation, Number, Precision, Reading, Relation, rewrite }
+import ../helpers { ends_of, limit_of, measurement_of }
 import ./model { Built, Count, Doubt, Drawn, Figure, Model, Place }
 
 // Lopsided notation rounds each side by itself.
 fn rounded(model: Model, precision: Precision, rounding: Round) -> Measurement {
-  result = rewrite(model.reading(), :lopsided, precision, rounding)
-  :measured(measurement) = result.reading else panic("it's a measurement")
-  measurement
+  measurement_of(rewrite(model.reading(), :lopsided, precision, rounding).reading)
 }
 
 fn rounded_at(model: Model, place: Int, rounding: Round) -> Measurement {
@@ -80,10 +79,8 @@ test "each side is rounded outward, and only one margin goes any further than th
   if model.doubts.is_empty() { return }
   place = drawn_place + model.exponent
   result = rounded_at(model, place, rounding)
-  bounds = Reading.measured(result).bounds()
   (lowest, highest) = model.bounds()
-  new_lowest = bounds.lower?.value else panic("it's a measurement")
-  new_highest = bounds.upper?.value else panic("it's a measurement")
+  (new_lowest, new_highest) = ends_of(:measured(result))
 
   var stretched = 0
   for at, (lower, upper) in offsets(model) {
@@ -109,7 +106,7 @@ test "a limit has just the digits that were asked for, if it had them" (
   original = Reading.limit(Limit { relation, threshold: threshold.figure().number() })
   had = if threshold.coefficient == 0 { 0 } else { "{Int(threshold.coefficient).abs()}".size }
   for precision in [Precision.value_digits(count), :margin_digits(count)] {
-    :limit(limit) = rewrite(original, :plus_minus, precision).reading else panic("it's a limit")
+    limit = limit_of(rewrite(original, :plus_minus, precision).reading)
     expect limit.threshold.significant_digits() == min(had, count)
   }
 }
@@ -129,8 +126,7 @@ test "a percentage is exact if a decimal can be, and otherwise covers its margin
   if can_end { return }
 
   // The two sides are the same number rounded each way, so they should be one last digit apart.
-  :measured(measurement) = result.reading else panic("it's a measurement")
-  margin = measurement.margins[0]
+  margin = measurement_of(result.reading).margins[0]
   nearer = if side.coefficient > 0 { margin.lower } else { margin.upper }
   digits = max("{Int(side.coefficient).abs()}".size, 2)
   last_digit = Figure { coefficient: 1, place: nearer.place + nearer.significant_digits() - digits }
@@ -164,9 +160,9 @@ fn check_percentage(side: Figure, value: Figure) {
   mirrored = inexact_percentage(Figure { ..side, coefficient: -side.coefficient }, value)
   doubt = Doubt { one: side, other: side, is_percent: false, label: none }
   result = rewrite(Model { value, doubts: [doubt], exponent: 0 }.reading(), :percent)
-  :measured(measurement) = result.reading else panic("it's a measurement")
-  expect measurement.margins[0].upper == upper
-  expect measurement.margins[0].lower.negated() == mirrored
+  margin = measurement_of(result.reading).margins[0]
+  expect margin.upper == upper
+  expect margin.lower.negated() == mirrored
 }
 
 test "a percentage that can't be exact has its margin's count of digits, and at least two" (

@@ -2,6 +2,7 @@
 // is off by a power of ten. These tests draw the texts in which that could happen.
 
 import uncertainty { Label, ParseError, parse, parse_with_units }
+import ../helpers { raised }
 import ./model { Place }
 
 data Term { digits: u8, power: Place? }
@@ -95,15 +96,14 @@ fn Factor.spellings(self) -> List<Text> {
   word = pick(words, @letter) + gap
   power = "{pick(signs, @sign)}{gap}{@power}"
   zeros = "0".repeat(Int(@power) % 9)
-  var raised = "{@power}"
-  for digit, char in "⁰¹²³⁴⁵⁶⁷⁸⁹".char_list() { raised = raised.replace("{digit}", "{char}") }
+  superscript = raised(@power)
 
-  var spellings: List<Text> = ["{e}{@power}", "{e}{power}", "{e}^{@power}", "{e}⁻{raised}"]
+  var spellings: List<Text> = ["{e}{@power}", "{e}{power}", "{e}^{@power}", "{e}⁻{superscript}"]
   for number in ["1e{power}", "1E{@power}", "10{zeros}", "0.{zeros}1"] {
     spellings.push(times + number)
   }
 
-  for ending in ["^{power}", raised, "⁻{raised}", "⁺{raised}"] {
+  for ending in ["^{power}", superscript, "⁻{superscript}", "⁺{superscript}"] {
     spellings.extend(["{times}10{gap}{ending}", "{word}10{gap}{ending}"])
   }
 

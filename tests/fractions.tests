@@ -6,6 +6,7 @@ import uncertainty {
   ConversionError, Limit, Measurement, Notation, Number, PercentOfZero, Precision, Reading,
   Relation, Rewritten, parse_unit, parse_with_units, rewrite,
 }
+import ../helpers { ends_of, measurement_of, with_unit }
 import ./model { Built, Count, Doubt, Drawn, Figure, Model, Place, Rule }
 
 table Pair    | from: Str | to: Str | times: i128 | over: i128 {
@@ -143,14 +144,9 @@ fn Pair.numbers(
 }
 
 fn numbers_of(reading: Reading) -> List<Number> {
-  :measured(measurement) = reading else panic("it's a measurement")
+  measurement = measurement_of(reading)
   [measurement.value]
     + measurement.margins.flat_map(margin => [margin.lower.negated(), margin.upper])
-}
-
-fn in_unit(model: Model, unit: Str) -> Reading {
-  :measured(measurement) = model.reading() else panic("it's a measurement")
-  :measured(Measurement { ..measurement, unit: parse_unit(unit) })
 }
 
 // Returns -1, 0 or 1 as `after` is below, at or above the exact conversion of `before`.
@@ -165,7 +161,7 @@ fn Pair.check_text(self, result: Rewritten) {
 }
 
 fn Pair.check(self, model: Model, notation: Notation, cut: Cut, rounding: Round) {
-  original = in_unit(model, @from)
+  original = with_unit(model.reading(), @from)
   unit = parse_unit(@to)
   expected = @numbers(model, notation, cut, rounding) else []
   result = rewrite(original, notation, cut.precision(), rounding, target: unit) catch e {
@@ -184,9 +180,9 @@ fn Pair.check(self, model: Model, notation: Notation, cut: Cut, rounding: Round)
   if notation != :percent { expect after == expected }
 
   (lowest, highest) = model.bounds()
-  bounds = result.reading.bounds()
-  below = @compare(bounds.lower?.value else panic("it's a measurement"), lowest)
-  above = @compare(bounds.upper?.value else panic("it's a measurement"), highest)
+  (new_lowest, new_highest) = ends_of(result.reading)
+  below = @compare(new_lowest, lowest)
+  above = @compare(new_highest, highest)
   expect below <= 0 and above >= 0
 
   // A percentage of zero becomes a plain zero, which is no loss.
@@ -277,7 +273,7 @@ test "converting by a power of ten is the same as having written it" (
     ("bar", "kPa", 2),
     ("ppb", "%", -7),
   ] {
-    moved = in_unit(Model { ..model, exponent: model.exponent + power }, to)
+    moved = with_unit(Model { ..model, exponent: model.exponent + power }.reading(), to)
     expected: Rewritten? = rewrite(
       moved,
       notation,
@@ -288,7 +284,7 @@ test "converting by a power of ten is the same as having written it" (
     }
 
     result: Rewritten? = rewrite(
-      in_unit(model, from),
+      with_unit(model.reading(), from),
       notation,
       rule.precision(),
       rounding,

@@ -2,6 +2,7 @@
 // model of what it means.
 
 import uncertainty { Exponent, Label, Notation, ParseError, Reading, parse, rewrite }
+import ../helpers { measurement_of, raised }
 import ./model { Count, Doubt, Figure, Model, Rule, has_bounds }
 
 type Decimals = Int where 0 <= it <= 4
@@ -55,11 +56,7 @@ fn Spelling.of(self, power: Int) -> Text {
     :letter => "e{power}"
     :capital => "E{if power < 0 { "-" } else { "+" }}{power.abs().zero_pad(2)}"
     :caret => " x 10^{power}"
-    :superscript => {
-      var raised = "{power}"
-      for digit, char in "⁰¹²³⁴⁵⁶⁷⁸⁹".char_list() { raised = raised.replace("{digit}", "{char}") }
-      "×10{raised.replace("-", "⁻")}"
-    }
+    :superscript => "×10{raised(power)}"
   }
 }
 
@@ -229,7 +226,7 @@ test "a rounded margin has the digits that were asked for, and is no wider than 
 ) {
   original = parse("{value.spelled()} ± {size.spelled()}")
   result = rewrite(original, :plus_minus, :margin_digits(count), rounding)
-  :measured(measurement) = result.reading else panic("it's a measurement")
+  measurement = measurement_of(result.reading)
   margin = measurement.margins[0].upper
   expect margin.significant_digits() <= count
   if margin.is_zero() { return }
@@ -251,7 +248,7 @@ test "a value has no more digits than were asked for" (
   for notation in Notation.all {
     result = rewrite(original, notation, :value_digits(count), rounding) catch _ { continue }
 
-    expect (result.reading.value()?.significant_digits() else panic("it's a measurement")) <= count
+    expect measurement_of(result.reading).value.significant_digits() <= count
   }
 }
 

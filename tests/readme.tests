@@ -74,9 +74,3 @@ test "the example with units" {
   metric = rewrite(bore, :plus_minus, :decimals(3), target: parse_unit("mm"))
   expect "{metric.text} {metric.is_rounded}" == "(31.750 ± 0.127) mm false"
 }
-
-test "the longest numbers that are allowed can be rewritten" {
-  reading = parse("{"7".repeat(2_500)}.{"3".repeat(2_500)}e0 ± 1e-4999 ± {"9".repeat(5_000)}%")
-  result = rewrite(reading, each(Notation.all))
-  expect parse(result.text, max_digits: 20_000) == result.reading
-}

@@ -4,6 +4,7 @@ import uncertainty {
   Limit, Measurement, Notation, PercentOfZero, Reading, Relation, Rewritten, Unit, parse_unit,
   parse_with_units, rewrite,
 }
+import ../helpers { limit_of, with_unit }
 import ./model { Built, Doubt, Drawn, Figure, Model, Rule, has_bounds }
 
 // A degree is 10^`exponent` of the unit, and water freezes at `freezing` hundredths of one.
@@ -24,9 +25,7 @@ fn both_ways() -> List<(Scale, Scale)> {
 
 // The model's figures are in degrees.
 fn Scale.measurement(self, model: Model) -> Reading {
-  :measured(measurement) =
-    Model { ..model, exponent: @exponent }.reading() else panic("it's a measurement")
-  :measured(Measurement { ..measurement, unit: @unit() })
+  with_unit(Model { ..model, exponent: @exponent }.reading(), @spelling)
 }
 
 fn Scale.limit(self, relation: Relation, degrees: Figure) -> Reading {
@@ -135,8 +134,7 @@ test "a temperature that goes there and back is the same, and has the same bound
       expect back.value()?.compare(value) == 0 and has_bounds(back, model.bounds())
     }
 
-    :limit(limit) = there_and_back(from.limit(relation, model.value), :percent, from, to)
-      else panic("it's a limit")
+    limit = limit_of(there_and_back(from.limit(relation, model.value), :percent, from, to))
     expect limit.relation == relation and limit.threshold.compare(value) == 0
   }
 }

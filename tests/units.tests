@@ -4,27 +4,13 @@ import uncertainty {
   Exponent, Limit, Measurement, Notation, ParseError, Problem, Reading, Relation, parse, parse_unit,
   parse_with_units, rewrite,
 }
+import ../helpers { rewritten, with_unit }
 import ./model { Built, Rule }
 
 // Checks that `text` says what `figures` does, in `unit`.
 fn check_read(text: Str, figures: Str, unit: Str, words: [Text] = []) {
   expect parse_with_units(text, words) == with_unit(parse(figures), unit, words)
   expect parse(text) fails ParseError { .. }
-}
-
-fn with_unit(reading: Reading, spelling: Str, words: [Text]) -> Reading {
-  unit = parse_unit(spelling, words)
-  match reading {
-    :measured(measurement) => :measured(Measurement { ..measurement, unit })
-    :limit(limit) => :limit(Limit { ..limit, unit })
-  }
-}
-
-// Returns the new text, after "≈ " if it was rounded.
-fn rewritten(text: Str, notation: Notation = :plus_minus, words: [Text] = []) -> Text {
-  result = rewrite(parse_with_units(text, words), notation)
-  expect parse_with_units(result.text, words) == result.reading
-  if result.is_rounded { "≈ {result.text}" } else { result.text }
 }
 
 test "a unit at the end covers everything, with or without a space" {
