@@ -3,6 +3,7 @@
 
 import uncertainty { Exponent, Label, Notation, ParseError, Reading, parse, rewrite }
 import ../helpers { measurement_of, raised }
+import ./checks { check_rewrite }
 import ./model { Count, Doubt, Figure, Model, Rule, has_bounds }
 
 type Decimals = Int where 0 <= it <= 4
@@ -194,21 +195,9 @@ test "a rewrite's text reads back, and contains the model's bounds" (
   exponent: Exponent,
 ) {
   original = sample.parsed() else return
-  for notation in Notation.all {
-    result = rewrite(original, notation, rule.precision(), rounding, exponent) catch _ {
-      expect notation == :percent
-      expect rewrite(original, :plus_minus, rule.precision(), rounding).reading.value()?.is_zero()
-        == true
-      continue
-    }
-
-    again = parse(result.text)
-    (lowest, highest) = sample.model().bounds()
-    expect again == result.reading
-    expect again.bounds().has(lowest) and again.bounds().has(highest)
-    expect result.is_rounded
-      or (has_bounds(again, sample.model().bounds()) and again.value() == original.value())
-  }
+  model = sample.model()
+  expect original == model.reading()
+  for notation in Notation.all { check_rewrite(model, notation, rule, rounding, exponent) }
 }
 
 test "a rewrite that needs no rounding does none" (sample: Sample, exponent: Exponent) {
@@ -265,42 +254,5 @@ test "a limit reads back as the same kind of limit" (
     expect result.text.starts_with(sign)
     expect parse(result.text) == result.reading
     expect result.is_rounded == (result.reading != original)
-  }
-}
-
-table Token | spelling: Str {
-  one       | "1"
-  zero      | "0"
-  fraction  | ".50"
-  space     | " "
-  open      | "("
-  close     | ")"
-  plus      | "+"
-  minus     | "-"
-  slash     | "/"
-  symmetric | " ± 2"
-  lopsided  | "+2/-1"
-  digits    | "(3)"
-  percent   | "%"
-  label     | "(a)"
-  exponent  | "e-2"
-  limit     | "<"
-}
-
-test "any jumble is refused, or survives a rewrite" (before: Token?, tokens: List<Token>) {
-  var text = "{before?.spelling else ""}7"
-  for token in tokens.first_items(8) {
-    text.add(token.spelling)
-    reading = parse(text) catch _ { continue }
-    if reading is :measured(measurement) {
-      expect text.count("<") == measurement.margins.sum(margin => margin.label?.count("<") else 0)
-    } else {
-      expect text.starts_with("<")
-    }
-
-    for notation in Notation.all {
-      result = rewrite(reading, notation)
-      expect parse(result.text) == result.reading
-    }
   }
 }

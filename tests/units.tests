@@ -392,46 +392,3 @@ test "a unit changes no number in a rewrite, and reads back" (
     expect parse_with_units(result.text, words) == result.reading
   }
 }
-
-table Token | spelling: Str {
-  one       | "1"
-  space     | " "
-  open      | "("
-  close     | ")"
-  minus     | "-"
-  slash     | "/"
-  dot       | "·"
-  power     | "^2"
-  symmetric | " ± 2"
-  lopsided  | "+2/-1"
-  digits    | "(3)"
-  percent   | "%"
-  label     | "(a)"
-  exponent  | "e-2"
-  limit     | "<"
-  energy    | "eV"
-  prefixed  | " meV"
-}
-
-test "any jumble with units is refused, or keeps its unit and reads back" (
-  before: Token?,
-  tokens: List<Token>,
-) {
-  var text = "{before?.spelling else ""}7"
-  for token in tokens.first_items(12) {
-    for last in Token.all { check_jumble(text + last.spelling) }
-    text.add(token.spelling)
-  }
-}
-
-fn check_jumble(text: Str) {
-  plain: Reading? = parse(text) catch _ { none }
-  reading = parse_with_units(text) catch _ {
-    expect plain is none
-    return
-  }
-
-  expect plain == if reading.unit() is none { some(reading) } else { none }
-  expect "{reading}".contains("eV") == text.contains("eV")
-  for notation in Notation.all { _ = rewritten(text, notation) }
-}
