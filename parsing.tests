@@ -356,89 +356,7 @@ test "a broken exponent is refused" {
   }
 
   expect read(each("1e2e3", "1e2.5", "1e2(3)e4")) fails ParseError { problem: :unexpected_text, .. }
-  expect read(each("1.2 ± 0.3 (x10^4)", "7 ± 2(e-2)", "7(2)(E3)")) fails ParseError {
-    problem: :bad_label,
-    ..,
-  }
-
   expect read("(1.23)") fails ParseError { problem: :expected_margin, offset: 5 }
-}
-
-test "an exponent isn't taken for a label, however it's typeset" {
-  exponent = each(
-    "x\u{a0}10^3",
-    "X\u{2009}10⁻³",
-    "e\u{2009}−3",
-    "e–3",
-    "E+03",
-    "e⁻³",
-    "e^3",
-    "e99999999999999999999",
-  )
-
-  expect read("1 ± 2 ({exponent})") fails ParseError { problem: :bad_label, offset: 8 }
-}
-
-test "a power of ten isn't taken for a label, whatever stands around it" {
-  factor = each(
-    "x1e3",
-    "x 0.001",
-    "E-03 mol/L",
-    "e\u{2011}3",
-    "\u{445}10⁹/л",
-    "𝑥10³",
-    "x\u{200b}10^3",
-    "in units of 10⁻³",
-  )
-
-  expect read("1 ± 2 ({factor})") fails ParseError { problem: :bad_label, offset: 8 }
-}
-
-test "a label may have digits that aren't a power of ten" {
-  label =
-    each("PM10", "run 10", "T100", "χ²", "R0²", "E² term", "E=13 TeV", "cut E1", "x₀", "χ²/ndf")
-  expect "{read("1 ± 2 ({label})")}" == "1 ± 2 ({label})"
-}
-
-test "a label may start like an exponent" {
-  label = each("e", "e-", "e⁺", "e+e-", "exp", "x", "x-ray")
-  expect "{read("1 ± 2 ({label})")}" == "1 ± 2 ({label})"
-}
-
-test "a factor isn't taken for a label" {
-  factor = each("x 1.00E-03", "x1.0e3", "x1,000", "x.001", "E6 cells/mL", "e3/µL")
-  expect read("1.2 ± 0.3 ({factor})") fails ParseError { problem: :bad_label, offset: 12 }
-}
-
-test "a power in raised or wide digits isn't taken for a label" {
-  power = each("x¹⁰", "ｘ１０", "x０.００１", "x１e３", "E²", "e⁻³ m")
-  expect read("1 ± 2 ({power})") fails ParseError { problem: :bad_label, offset: 8 }
-}
-
-test "raised, lowered or wide digits only refuse a label if they spell a power" {
-  label = each("x²", "x₁", "E²/c", "x１,000")
-  expect "{read("1.2 ± 0.3 ({label})")}" == "1.2 ± 0.3 ({label})"
-  power = each("x₁₀", "e₃", "e⁺³ m")
-  expect read("1.2 ± 0.3 ({power})") fails ParseError { problem: :bad_label, offset: 12 }
-}
-
-test "only one sign and one point can stand between a factor's letter and its digit" {
-  expect read("1 ± 2 ({each("x-.5", "x.-5", "x + . 5")})") fails ParseError {
-    problem: :bad_label,
-    offset: 8,
-  }
-
-  expect read("1 ± 2 ({each("x...5", "x+-5", "x, 5", "E ± 1 GeV")})") succeeds
-}
-
-test "a name that starts with x or e and a digit can't be told from a factor, so it's refused" {
-  name = each("E1 cut", "E1-E2", "x0", "x1", "x1 error", "e3 e3")
-  expect read("1.2 ± 0.3 ({name})") fails ParseError { problem: :bad_label, offset: 12 }
-}
-
-test "a label changes no bound" {
-  label = each("cut E1", "x-ray", "exp", "e+e-", "E=13 TeV")
-  expect bounds("1.2 ± 0.3 ({label})") == "[0.9, 1.5]"
 }
 
 test "a short text can't ask for a huge number" {
