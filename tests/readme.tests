@@ -4,6 +4,19 @@ import uncertainty {
   Margin, Measurement, Notation, Precision, Reading, parse, parse_number, parse_unit,
   parse_with_units, rewrite,
 }
+import ../helpers { limit_of }
+
+test "the first example" {
+  mass = parse("1.23456 ± 0.00078")
+  expect "{mass.bounds()}" == "[1.23378, 1.23534]"
+  expect rewrite(mass, :parentheses).text == "1.23456(78)"
+
+  short = rewrite(mass, :parentheses, :margin_digits(1))
+  expect "{short.text} {short.is_rounded}" == "1.2346(9) true"
+
+  limit = limit_of(parse("<0.050"))
+  expect "{limit.relation.name} {limit.threshold}" == "below 0.050"
+}
 
 test "each listed spelling has the bounds that it should" {
   (text, bounds) = each(
