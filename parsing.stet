@@ -60,6 +60,7 @@ fn Parser.relation(edit self) -> Relation? {
 }
 
 fn Parser.limit(edit self, relation: Relation) -> Limit {
+  // A margin is only read to be refused, so the draft doesn't need the unit.
   draft = Draft { value: @value() }
   unit = @unit()
   offset = @cursor.next_offset()
