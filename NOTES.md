@@ -20,7 +20,7 @@
 - A lopsided margin needs both sides. Without a slash their signs have to differ, so ranges and dates are refused.
 - An exponent after a closing parenthesis or a percent sign is shared. It's refused if a number already has its own, or if it comes straight after a unit, as in `5 mm × 10³`. A text's only exponent is also refused if it's on a margin's last number and at most percentages follow, as in `12.3 ± 0.4e3 ± 5%`, `1.2 ± 0.3e-3%` and `1.2 g ± 3e-4 g`. Before a number with a point in parentheses, the value's exponent has to be 0.
 - A space may come before an exponent's sign, as in `5e -2`, but not after it.
-- A label starts with a letter, and holds no parentheses or control characters. It can't have a power of ten anywhere in it. If it starts with x or e, one sign and one point may both stand before the digit that refuses it, as in `x-.5`, and any dash is a sign. Raised, lowered and wide digits only refuse it if they spell a power, so `x¹⁰`, `x₁₀`, `E²` and `e^3` are refused, while `χ²`, `x₁` and `E² term` are labels.
+- A label starts with a letter, and holds no parentheses or control characters. It can't have a power of ten anywhere in it. If it starts with x or e, one sign and one point may both stand before the digit that refuses it, as in `x-.5`, and any dash is a sign. Digits that are raised, lowered or wide, or come after `^`, only refuse it if they spell a power, so `x¹⁰`, `x₁₀`, `E²` and `e^3` are refused, while `χ²`, `x₁` and `E² term` are labels.
 - The look-alikes of x and e are the Cyrillic х and е and the Greek χ in either case, the Greek capital Ε, and wide or italic forms.
 
 ### Reading units
@@ -37,7 +37,7 @@
 - If the smallest side rounds to zero, and the next smallest has more digits than the rule allows, the last place moves up by just one. So at one margin digit `25.00006 +5.00000/+0.00012` is `25.000 +5.001/-0.000`.
 - On a limit, the precision rules count the digits of its threshold. On a bare number, those that count a margin's digits do nothing, unless a conversion needs a last place.
 - A symmetric margin stays symmetric when it's rounded, except in `:lopsided` notation.
-- A percentage is exact if a decimal can be. Otherwise it's rounded outward to as many digits as the margin had, and at least two, even after a carry. `:margin_digits(n)` makes that at least n, and only it and `:particle_data_group` shorten a percentage.
+- A percentage is exact if a decimal can be. Otherwise it's rounded outward to as many digits as the margin had, and at least two, even after a carry. With `:margin_digits(n)` it's rounded to n instead. Only that rule and `:particle_data_group` shorten a percentage.
 - A measurement is written with one exponent, which is never below the last digit of any of its numbers, even a zero. So `1.5e-9 +2e-10/0` is `0.0000000015 +0.0000000002/-0`, even with `:scientific`.
 - A rewrite isn't held to `max_digits`, so reading back a number that was close to it, or was converted to thousands of digits, may need a larger one.
 
