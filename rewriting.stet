@@ -33,7 +33,7 @@ internal data Format {
 // What margins are fitted to: the new value, the last place that they may have, if there's a limit
 // to that, and what takes their old numbers to new ones.
 type Frame { value: Number, last_place: Int?, scaling: read Scaling }
-  claim @scaling.can_end_at(@last_place)
+  where scaling is :unscaled or last_place is not none
 
 // Whether `rewritten` is the same kind of reading, says no more, and admits to any difference.
 pub spec fn is_faithful(original: Reading, rewritten: Rewritten, scaling: Scaling) -> Bool {
